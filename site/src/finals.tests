@@ -1,0 +1,34 @@
+import ./tune { notes }
+
+test "a call that has been tried is never chosen again, even with the same seed" {
+  secret: Chain = [:tight_lip, :stepping_stone, :hiccup]
+  var tried = List<Tune>()
+  for _ in 0..20 {
+    tried.append(choose(secret, tried, 1) else panic("there are calls left"))
+  }
+
+  expect Set.of(tried).size == 60
+}
+
+test "the search reaches every tune of four notes" {
+  count = 14 * 14 * 14 * 14
+  expect Set.of(List.filled_by(count, at => numbered_tune(at * stride % count, 4))).size == count
+}
+
+test "no calls are chosen for a trick that can never be heard" {
+  expect choose([:hiccup, :tight_lip], [], 1) is none
+}
+
+test "calls aren't fair if one is tried, repeated or missing, or if a trick sleeps through them" {
+  secret: Chain = [:uphill, :hiccup]
+  (low, high, leaping) = (notes("1 2 3"), notes("4 5 6"), notes("1 5 6"))
+  expect are_fair([low, high, leaping], secret, [])
+  expect not are_fair([low, high, leaping], secret, [high])
+  expect not are_fair([low, leaping, leaping], secret, [])
+  expect not are_fair([low, leaping], secret, [])
+  expect not are_fair([low, high, notes("2 3 4")], secret, [])
+}
+
+test "calls aren't fair if a reply is too long to tap in" {
+  expect not are_fair([notes("1 2"), notes("1 5"), notes("1 5 1 5 1")], [:hiccup], [])
+}
