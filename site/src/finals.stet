@@ -8,7 +8,11 @@ pub const final_count = 3
 // The player has to tap in each reply, so none may be longer than this.
 pub const longest_guess = 8
 
+// With five notes, a few jackalopes would have no reply that's short enough.
+const call_size = 4
+
 const note_kinds = scale_size * 2
+const tune_count = note_kinds.pow(call_size)
 
 // This prime doesn't divide the number of tunes, so striding by it visits each of them once.
 const stride = 104_729
@@ -50,27 +54,25 @@ pub fn choose(secret: Chain, tried: [Tune], seed: Int) -> List<Tune>? {
   }
 
   var rng = random.new(seed)
-  first = try find_call(secret, 0, 4, tried, [], edit rng)
-  second = try find_call(secret, min(1, secret.size - 1), 4, tried, [first], edit rng)
-  third = try find_call(secret, secret.size - 1, 5, tried, [first, second], edit rng)
+  first = try find_call(secret, 0, tried, [], edit rng)
+  second = try find_call(secret, min(1, secret.size - 1), tried, [first], edit rng)
+  third = try find_call(secret, secret.size - 1, tried, [first, second], edit rng)
   [first, second, third]
 }
 
-// Goes through every tune of this size, from a random one, for a new call that triggers a trick.
+// Goes through every tune, from a random one, for a new call that triggers a trick.
 fn find_call(
   secret: Chain,
   position: Int,
-  size: Int,
   tried: [Tune],
   chosen: [Tune],
   edit rng: random.Rng,
 ) -> Tune? {
   require 0 <= position < secret.size
 
-  tune_count = note_kinds.pow(size)
   start = rng.below(tune_count)
   for offset in 0..tune_count {
-    call = numbered_tune((start + offset * stride) % tune_count, size)
+    call = numbered_tune((start + offset * stride) % tune_count)
     if not is_tuneful(call) or tried.has(call) or chosen.has(call) { continue }
     answer = reply(secret, call)
     if answer != call and answer.size <= longest_guess and triggers(call, secret, position) {
@@ -82,8 +84,8 @@ fn find_call(
 }
 
 // Each of the number's digits, in base `note_kinds`, stands for a note.
-fn numbered_tune(number: Int, size: Int) -> Tune {
-  List.filled_by(size, at => {
+fn numbered_tune(number: Int) -> Tune {
+  List.filled_by(call_size, at => {
     digit = number / note_kinds.pow(at) % note_kinds
     Note { step: digit / 2 + 1, beats: digit % 2 + 1 }
   })

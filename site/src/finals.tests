@@ -12,7 +12,7 @@ test "a call that has been tried is never chosen again, even with the same seed"
 
 test "the search reaches every tune of four notes" {
   count = 14 * 14 * 14 * 14
-  expect Set.of(List.filled_by(count, at => numbered_tune(at * stride % count, 4))).size == count
+  expect Set.of(List.filled_by(count, at => numbered_tune(at * stride % count))).size == count
 }
 
 test "no calls are chosen for a trick that can never be heard" {
