@@ -8,6 +8,8 @@ pub type Chain = List<Trick> where 1 <= it.size <= most_tricks
 
 // This has only the tricks and the call to go by, so the same call always gets the same reply.
 pub fn reply(tricks: [Trick], call: [Note]) -> Tune {
+  claim terminates
+  claim never panics
   claim result.is_empty() == call.is_empty()
 
   var sung = call.list()

@@ -17,36 +17,25 @@ const tune_count = note_kinds.pow(call_size)
 // This prime doesn't divide the number of tunes, so striding by it visits each of them once.
 const stride = 104_729
 
-pub fn are_fair(calls: [Tune], secret: Chain, tried: [Tune]) -> Bool {
+pub spec fn are_fair(calls: [Tune], secret: Chain, tried: [Tune]) -> Bool {
+  opaque
+
   calls.size == final_count
     and calls[0] != calls[1]
     and calls[0] != calls[2]
     and calls[1] != calls[2]
-    and calls.all(call => not tried.has(call) and reply(secret, call).size <= longest_guess)
-    and triggers_every_trick(calls, secret)
-}
-
-fn triggers_every_trick(calls: [Tune], secret: Chain) -> Bool {
-  for position in 0..secret.size {
-    if not calls.any(call => triggers(call, secret, position)) { return false }
-  }
-
-  true
+    and every call in calls {
+      not tried.has(call) and reply(secret, call).size <= longest_guess
+    }
+    and every position in 0..secret.size {
+      any call in calls { triggers(call, secret, position) }
+    }
 }
 
 // There are at least as many calls as tricks, so each trick gets a call that's picked to trigger
 // it. Returns none if the player has tried every tune that would do.
 pub fn choose(secret: Chain, tried: [Tune], seed: Int) -> List<Tune>? {
   claim if result is some(calls) { are_fair(calls, secret, tried) }
-  claim if result is some(calls) {
-    every call in calls { not tried.has(call) }
-  }
-
-  claim if result is some(calls) {
-    every position in 0..secret.size {
-      any call in calls { triggers(call, secret, position) }
-    }
-  }
 
   // Nobody wins by singing a call straight back.
   claim if result is some(calls) {
@@ -69,6 +58,11 @@ fn find_call(
   edit rng: random.Rng,
 ) -> Tune? {
   require 0 <= position < secret.size
+  claim if result is some(call) { not tried.has(call) and not chosen.has(call) }
+  claim if result is some(call) { triggers(call, secret, position) }
+  claim if result is some(call) {
+    reply(secret, call) != call and reply(secret, call).size <= longest_guess
+  }
 
   start = rng.below(tune_count)
   for offset in 0..tune_count {

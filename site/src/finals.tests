@@ -22,13 +22,13 @@ test "no calls are chosen for a trick that can never be heard" {
 test "calls aren't fair if one is tried, repeated or missing, or if a trick sleeps through them" {
   secret: Chain = [:uphill, :hiccup]
   (low, high, leaping) = (notes("1 2 3"), notes("4 5 6"), notes("1 5 6"))
-  expect are_fair([low, high, leaping], secret, [])
-  expect not are_fair([low, high, leaping], secret, [high])
-  expect not are_fair([low, leaping, leaping], secret, [])
-  expect not are_fair([low, leaping], secret, [])
-  expect not are_fair([low, high, notes("2 3 4")], secret, [])
+  claim are_fair([low, high, leaping], secret, [])
+  claim not are_fair([low, high, leaping], secret, [high])
+  claim not are_fair([low, leaping, leaping], secret, [])
+  claim not are_fair([low, leaping], secret, [])
+  claim not are_fair([low, high, notes("2 3 4")], secret, [])
 }
 
 test "calls aren't fair if a reply is too long to tap in" {
-  expect not are_fair([notes("1 2"), notes("1 5"), notes("1 5 1 5 1")], [:hiccup], [])
+  claim not are_fair([notes("1 2"), notes("1 5"), notes("1 5 1 5 1")], [:hiccup], [])
 }

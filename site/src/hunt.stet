@@ -1,0 +1,101 @@
+// One player's hunt for one jackalope, from the first call until it comes out.
+import ./chain { Chain, reply }
+import ./finals { are_fair, final_count }
+import ./tune { Note, Tune, longest_call }
+
+pub type Stage = calling | coaxing | won
+
+// A call that the jackalope has answered. A final call also has what the player predicted. The
+// reply isn't kept, but worked out from the secret, so it can't come to differ from a later one.
+pub data Entry { call: Tune, guess: Tune? = none }
+
+pub type Hunt {
+  pub readonly secret: Chain,
+  journal: List<Entry> = [],
+  // These are the final calls of the round in progress, and the predictions made in it so far.
+  final_calls: List<Tune> = [],
+  guesses: List<Tune> = [],
+}
+  // The final calls are untried, and together they trigger every trick.
+  claim @final_calls.is_empty() or are_fair(@final_calls, @secret, calls_in(@journal))
+  // A round has only right predictions, so nobody wins without three in a row.
+  claim @guesses.size <= @final_calls.size
+  claim every at in 0..@guesses.size { @guesses[at] == reply(@secret, @final_calls[at]) }
+
+pub fn calls_in(entries: [Entry]) -> List<Tune> { entries.map(entry => entry.call) }
+
+pub fn Hunt.new(secret: Chain) -> Hunt { Hunt { secret } }
+
+pub fn Hunt.stage(self) -> Stage {
+  if @guesses.size == final_count { return :won }
+  if @final_calls.is_empty() { :calling } else { :coaxing }
+}
+
+pub fn Hunt.right_so_far(self) -> Int { @guesses.size }
+
+// The final call that's waiting for a prediction.
+pub fn Hunt.question(self) -> Tune? { @final_calls.get(@guesses.size) }
+
+// Everything that the jackalope has answered, oldest first.
+pub fn Hunt.entries(self) -> List<Entry> {
+  var entries = copy @journal
+  for at, guess in @guesses { entries.push(Entry { call: @final_calls[at], guess }) }
+  entries
+}
+
+pub fn Hunt.is_miss(self, entry: Entry) -> Bool {
+  entry.guess is some(guess) and guess != reply(@secret, entry.call)
+}
+
+// A call that has been sung before isn't written down again, so hearing it twice costs nothing.
+pub fn Hunt.sing(edit self, call: Tune) {
+  claim @secret == old @secret
+  claim if old @stage() != :calling { identical(self, old self) }
+  claim if old @stage() == :calling and 1 <= call.size <= longest_call {
+    calls_in(@journal).has(call)
+  }
+
+  claim @journal.starts_with(old @journal)
+
+  if @stage() != :calling or call.is_empty() or call.size > longest_call { return }
+  if not calls_in(@journal).has(call) { @journal.push(Entry { call }) }
+}
+
+pub fn Hunt.start_coaxing(edit self, seed: Int) {
+  claim @secret == old @secret and @journal == old @journal
+
+  if @stage() != :calling { return }
+  @final_calls = finals.choose(@secret, calls_in(@journal), seed) else return
+}
+
+// A wrong prediction ends the round.
+pub fn Hunt.predict(edit self, guess: Tune) {
+  claim @secret == old @secret
+  claim if old @question() is some(call) {
+    if guess == reply(@secret, call) {
+      @right_so_far() == old @right_so_far() + 1
+    } else {
+      @stage() == :calling and calls_in(@journal).has(call)
+    }
+  }
+
+  call: Tune = @question() else return
+  if guess == reply(@secret, call) {
+    @guesses.push(guess)
+  } else {
+    @stop_coaxing()
+    @journal.push(Entry { call, guess })
+  }
+}
+
+// The final calls that were answered go in the journal, so that no later round asks them again.
+pub fn Hunt.stop_coaxing(edit self) {
+  claim @secret == old @secret
+  claim if old @stage() == :coaxing { @stage() == :calling and @journal == old @entries() }
+  claim if old @stage() != :coaxing { identical(self, old self) }
+
+  if @stage() != :coaxing { return }
+  @journal = @entries()
+  @final_calls = []
+  @guesses = []
+}

@@ -1,0 +1,90 @@
+import ./lineup
+import ./tune { notes }
+
+fn question_of(hunt: Hunt) -> Tune { hunt.question() else panic("no final call is waiting") }
+
+fn coaxing_backtrack() -> Hunt {
+  var hunt = Hunt([:backtrack])
+  hunt.start_coaxing(1)
+  hunt
+}
+
+test "a call is written down once, and only if it has one to six notes" {
+  var hunt = Hunt([:backtrack])
+  for call in ["1 2", "", "1 2", "1 2-", "1 2 3 4 5 6 7"] { hunt.sing(notes(call)) }
+  expect calls_in(hunt.entries()) == [notes("1 2"), notes("1 2-")]
+}
+
+test "three right predictions win, and nothing undoes that" {
+  var hunt = coaxing_backtrack()
+  for _ in 0..3 {
+    expect hunt.stage() == :coaxing
+    hunt.predict(question_of(hunt).reversed())
+  }
+
+  hunt.stop_coaxing()
+  hunt.start_coaxing(2)
+  hunt.predict(notes("1"))
+  hunt.sing(notes("1"))
+  expect hunt.stage() == :won and hunt.entries().size == 3
+}
+
+test "a miss ends the round, and the next round starts from nothing with other calls" {
+  var hunt = coaxing_backtrack()
+  hunt.predict(question_of(hunt).reversed())
+  hunt.predict(notes("1"))
+  expect hunt.stage() == :calling
+  expect hunt.entries().map(entry => hunt.is_miss(entry)) == [false, true]
+
+  hunt.start_coaxing(1)
+  expect hunt.right_so_far() == 0
+  expect not calls_in(hunt.entries()).has(question_of(hunt))
+}
+
+test "the right steps in the wrong rhythm are a miss" {
+  var hunt = coaxing_backtrack()
+  hunt.predict(question_of(hunt).reversed().map(note => note.with_other_length()))
+  expect hunt.stage() == :calling
+}
+
+test "a final call can't be tried out and then predicted" {
+  var hunt = coaxing_backtrack()
+  peeked = question_of(hunt)
+  hunt.sing(peeked)
+  expect hunt.entries().is_empty()
+
+  hunt.stop_coaxing()
+  hunt.sing(peeked)
+  hunt.start_coaxing(1)
+  expect not hunt.final_calls.has(peeked)
+}
+
+type Move = sing(Tune) | start | answer | miss | stop | peek
+
+// The seed is always the same, so that each round would ask the same calls if it were allowed to.
+test "however a hunt goes, no final call has been answered before" (pick: u16, moves: List<Move>) {
+  secrets = lineup.with_trick_count(Int(pick) % 3 + 1)
+  var hunt = Hunt(secrets[Int(pick) % secrets.size])
+  var answered = List<Tune>()
+  for move in moves {
+    asked: Tune? = hunt.question()
+    if asked is some(call) { expect not answered.has(call) }
+    match move {
+      :start => hunt.start_coaxing(1)
+      :stop => hunt.stop_coaxing()
+      :sing(call) => {
+        if hunt.stage() == :calling { answered.push(call) }
+        hunt.sing(call)
+      }
+      :answer | :miss => if asked is some(call) {
+        hunt.predict(if move is :answer { reply(hunt.secret, call) } else { call })
+        answered.push(call)
+      }
+      :peek => if asked is some(call) {
+        hunt.stop_coaxing()
+        hunt.sing(call)
+        answered.push(call)
+      }
+    }
+  }
+}
