@@ -1,0 +1,10 @@
+// The canyon that the player is in, and their hunt there.
+import ./canyon
+import ./hunt { Hunt }
+import ./tune { Tune }
+
+pub var here = canyon.numbered(1)
+pub var current = Hunt(@here.secret)
+pub live entries = @current.entries()
+
+pub fn sing(call: Tune) { @current.sing(call) }

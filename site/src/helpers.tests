@@ -1,0 +1,21 @@
+// Steps and readings that the page tests share.
+import test_tabs { BrowserTab, css }
+import ./tune { Note, notes, step_name }
+
+pub fn tap_in(tab: BrowserTab, tune: [Note]) {
+  for at, note in tune {
+    tab.click("Add {step_name(note.step)}")
+    if note.is_long() { tab.click("Hold note {at + 1}") }
+  }
+}
+
+pub fn sing(tab: BrowserTab, written: Str) {
+  tap_in(tab, notes(written))
+  tab.click("Sing it")
+}
+
+pub fn newest_reply(tab: BrowserTab) -> Text {
+  tab.name_of(css(".journal li:first-child [aria-label^=Reply]"))
+}
+
+pub fn journal_size(tab: BrowserTab) -> Int { tab.count(css(".journal li")) }

@@ -1,0 +1,5 @@
+.chart { display: block; flex: none; max-width: 100%; height: auto; overflow: visible }
+.rule { stroke: currentColor; stroke-width: 0.6; opacity: 0.18 }
+.contour { stroke: currentColor; stroke-width: 1.5; opacity: 0.5 }
+rect { fill: var(--note); stroke: var(--ink); stroke-width: 1 }
+text { fill: var(--ink); font-size: 12px; font-weight: 700; text-anchor: middle }

@@ -1,0 +1,56 @@
+// Every call that the jackalope has answered, with the newest on top.
+import icons { Icon }
+import ../chain { reply }
+import ../game
+import ../hunt { Entry }
+import ../tune { Tune, notes }
+import ./chart { Chart }
+
+pub view Journal(on.reuse: Tune) {
+  <section class="panel journal" aria-label="Journal" tabindex="-1">
+    <header><h2>"Journal"</h2></header>
+    if game.entries.is_empty() {
+      <Welcome/>
+    } else {
+      <ol>
+        for at, entry in reverse game.entries key at {
+          <Exchange entry={entry} number={at + 1} on.reuse={on.reuse(entry.call)}/>
+        }
+      </ol>
+    }
+  </section>
+}
+
+view Welcome() {
+  <div class="welcome">
+    <blockquote>"Cowhands say the jackalope never repeats a tune the way it heard it."</blockquote>
+    <p>
+      "Sing a few notes, and hear what comes back. Work out its secret tricks, then predict three of its replies to coax it out."
+    </p>
+    <button on.click={game.sing(notes("1 3 5-"))}>"Try do, mi, sol"</button>
+  </div>
+}
+
+view Exchange(entry: Entry, number: Int, on.reuse) {
+  live answer = reply(game.current.secret, entry.call)
+
+  <li>
+    <header>
+      <h3>"Call {number}"</h3>
+      if @answer == entry.call { <span class="tag">"Came back unchanged"</span> }
+      <button
+        class="ghost icon small"
+        aria-label="Vary call {number}"
+        data-tip="Vary this call"
+        on.click={on.reuse()}
+      >
+        <Icon name={icons.pencil}/>
+      </button>
+    </header>
+    <div class="tunes">
+      <Chart tune={entry.call} label="Call"/>
+      <Icon name={icons.arrow_right}/>
+      <Chart tune={@answer} label="Reply"/>
+    </div>
+  </li>
+}
