@@ -16,7 +16,10 @@
   --gold: #ffcf6b;
 }
 
-body { background: var(--ground) }
+html, body, main { background: var(--ground) }
+main { min-height: 100dvh; outline: none }
+h2, h3 { margin: 0; font-family: var(--font-heading) }
+p { margin: 0 }
 
 /* Each step of the scale has its color, wherever a note is drawn. */
 .step-1 { --note: #ff8a75 }

@@ -2,11 +2,13 @@ import widgets/tooltips { Tooltips }
 import ./tune { Tune }
 import ./views/calling { Calling }
 import ./views/journal { Journal }
+import ./views/scene { Scene }
 
 view Page() {
   var draft: Tune = []
 
   <main class="light">
+    <Scene/>
     <div class="camp">
       <Calling draft={edit @draft}/>
       <Journal on.reuse={@draft = value}/>

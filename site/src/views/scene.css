@@ -1,0 +1,48 @@
+.sky-dusk {
+  --sky: #35205a, #a8436c 45%, #ffa257 80%;
+  --far: #d5655a; --middle: #933a50; --near: #56233f;
+  --sun: #ffe2a0; --sun-level: 258px; --starlight: 0.35;
+}
+
+.sky-night {
+  --sky: #0c1033, #232c66 50%, #5560a0 85%;
+  --far: #434684; --middle: #33306a; --near: #2c2048;
+  --sun: #e9edff; --sun-level: 236px; --starlight: 0.9;
+}
+
+.sky-dawn {
+  --sky: #394b86, #b77fa3 48%, #ffd3a1 80%;
+  --far: #d9948e; --middle: #a25f75; --near: #5e3350;
+  --sun: #fff6d6; --sun-level: 276px; --starlight: 0.15;
+}
+
+.sky-noon {
+  --sky: #17578c, #4fa3c4 50%, #d9ecd9 82%;
+  --far: #e6a778; --middle: #c05f3a; --near: #763329;
+  --sun: #fffbe3; --sun-level: 40px; --starlight: 0;
+}
+
+.scene {
+  position: relative;
+  height: clamp(17rem, 39vh, 23rem);
+  overflow: clip;
+  background: linear-gradient(var(--sky));
+  color: var(--paper);
+}
+
+/* The canyon floor fades into the page. */
+.scene::after { content: ""; position: absolute; inset: auto 0 0; height: 1.75rem; background: linear-gradient(transparent, var(--ground)) }
+
+header { position: relative; z-index: 1; display: flex; align-items: start; justify-content: space-between; gap: 0.5rem; max-width: 88rem; margin: 0 auto; padding: 0.8rem 1.25rem }
+h1 { color: inherit; font-size: clamp(1.05rem, 2.6vw, 1.8rem); line-height: 1.15; text-shadow: 0 2px #0004 }
+hgroup p { margin: 0; color: #ffe7b5; font-weight: 600; text-shadow: 0 1px #0005 }
+
+.rims { position: absolute; inset: 0; display: flex; align-items: end; justify-content: space-between; max-width: 88rem; margin: 0 auto }
+.rim { display: flex; width: min(19.5rem, 26vw) }
+
+@media (max-width: 720px) {
+  .scene { height: 18rem }
+  header { padding: 0.6rem 0.75rem }
+  hgroup p { font-size: 0.8rem }
+  .rim { width: min(11rem, 44vw) }
+}
