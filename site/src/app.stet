@@ -1,8 +1,11 @@
 import widgets/tooltips { Tooltips }
+import ./sound/speaker { Speaker, WebAudio }
 import ./tune { Tune }
 import ./views/calling { Calling }
 import ./views/journal { Journal }
 import ./views/scene { Scene }
+
+with Speaker = WebAudio {}
 
 view Page() {
   var draft: Tune = []

@@ -1,6 +1,16 @@
 // Steps and readings that the page tests share.
 import test_tabs { BrowserTab, css }
+import ./sound/score { Cue }
+import ./sound/speaker { Speaker }
 import ./tune { Note, notes, step_name }
+
+// With this speaker, a test doesn't need a real browser.
+pub data Silence {}
+
+pub Silence is Speaker {
+  fn play(self, _cues: [Cue]) {}
+  fn hush(self) {}
+}
 
 pub fn tap_in(tab: BrowserTab, tune: [Note]) {
   for at, note in tune {

@@ -2,6 +2,7 @@ import test_tabs { css, open_tab }
 import ../helpers { journal_size, newest_reply, sing, tap_in }
 import ../tune { notes }
 
+// These keep the real speaker, so they also run the synthesizer in Chromium.
 with test_tabs
 
 test "a call gets its reply, and the grid is cleared for the next" {

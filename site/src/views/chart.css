@@ -3,3 +3,9 @@
 .contour { stroke: currentColor; stroke-width: 1.5; opacity: 0.5 }
 rect { fill: var(--note); stroke: var(--ink); stroke-width: 1 }
 text { fill: var(--ink); font-size: 12px; font-weight: 700; text-anchor: middle }
+
+.note { transition: opacity 0.12s }
+.unsung { opacity: 0; transition: none }
+.note > * { transition: scale 0.15s }
+.lit > * { scale: 1.25 }
+.lit rect { stroke: #fff; filter: drop-shadow(0 0 4px var(--note)) }

@@ -21,7 +21,8 @@ fn shape_at(tune: [Note], at: Int) -> Shape {
   Shape { x: F64(left) + width / 2.0, y: middle_of(tune[at].step), width: width - 3.0 }
 }
 
-pub view Chart(tune: List<Note>, label: Str) {
+// `lit` is the place of the note that's sounding, and the last `to_come` notes aren't shown yet.
+pub view Chart(tune: List<Note>, label: Str, lit: Int? = none, to_come: Int = 0) {
   live width = tune.sum(note => Int(note.beats)) * beat_width
 
   <svg
@@ -34,18 +35,28 @@ pub view Chart(tune: List<Note>, label: Str) {
     for step in 1..=scale_size {
       <line class="rule" x2={@width} y1={middle_of(step)} y2={middle_of(step)}/>
     }
-    for at in 1..tune.size {
+    for at in 1..tune.size - to_come {
       (from, to) = (shape_at(tune, at - 1), shape_at(tune, at))
       <line class="contour" x1={from.x} y1={from.y} x2={to.x} y2={to.y}/>
     }
     for at, note in tune key at {
-      <NoteMark note={note} shape={shape_at(tune, at)}/>
+      <NoteMark
+        note={note}
+        shape={shape_at(tune, at)}
+        is_lit={lit == at}
+        is_sung={at < tune.size - to_come}
+      />
     }
   </svg>
 }
 
-view NoteMark(note: Note, shape: Shape) {
-  <g class="note step-{note.step}" transform="translate({shape.x} {shape.y})">
+view NoteMark(note: Note, shape: Shape, is_lit: Bool, is_sung: Bool) {
+  <g
+    class="note step-{note.step}"
+    class.lit={is_lit}
+    class.unsung={not is_sung}
+    transform="translate({shape.x} {shape.y})"
+  >
     <rect
       x={-shape.width / 2.0}
       y={-note_height / 2.0}

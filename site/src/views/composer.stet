@@ -1,13 +1,21 @@
 // The grid that a tune is tapped into. Each note is a column of radio buttons, which gives it the
 // arrow keys and a name for screen readers.
 import icons { Icon }
+import ../sound/playback
 import ../tune { Note, Step, Tune, scale_size, step_name }
 
 pub view Composer(edit tune: Tune, room: Int) {
   live is_full = @tune.size >= room
 
   fn add(step: Step) {
-    if @tune.size < room { @tune.push(Note { step }) }
+    if @tune.size >= room { return }
+    @tune.push(Note { step })
+    playback.hum(Note { step })
+  }
+
+  fn set(at: Int, note: Note) {
+    @tune[at] = note
+    playback.hum(note)
   }
 
   <div class="composer" tabindex="-1">
@@ -26,7 +34,7 @@ pub view Composer(edit tune: Tune, room: Int) {
       }
     </div>
     for at, note in @tune key at {
-      <Column note={note} place={at + 1} on.set={@tune[at] = value} on.remove={@tune.remove(at)}/>
+      <Column note={note} place={at + 1} on.set={set(at, value)} on.remove={@tune.remove(at)}/>
     }
     if not @is_full {
       // This does the same as the keys, so it's left to the pointer.

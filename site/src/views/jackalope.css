@@ -16,11 +16,14 @@
 .trust-2 .place { translate: 192px 216px }
 .trust-3 .place { translate: 72px 214px }
 .jackalope { animation: sway 5s ease-in-out infinite }
-.trust-3 .jackalope { animation: hop 0.45s ease-in-out 4 }
+.jackalope.singing { animation-duration: 0.6s }
+.trust-3 .singing { animation: hop 0.6s ease-in-out infinite }
+.voice { translate: 150px 140px; rotate: 195deg }
+.trust-3 .voice { translate: 45px 130px }
 .eyes { transform-origin: 0 -92px; animation: blink 4s infinite }
 
 @keyframes sway { 30% { rotate: -2deg } 70% { rotate: 2deg } }
-@keyframes hop { 50% { translate: 0 -26px } }
+@keyframes hop { 50% { translate: 0 -16px } }
 @keyframes blink { 0%, 94%, 100% { scale: 1 } 97% { scale: 1 0.1 } }
 
 @media (prefers-reduced-motion: reduce) {

@@ -1,5 +1,5 @@
 // The jackalope and its boulder. With each right prediction, a little more of it shows.
-import ./scenery { Saguaro }
+import ./scenery { Ripples, Saguaro }
 
 table description(trust: Int) -> Str {
   0    => "The tips of two antlers, behind a boulder"
@@ -8,7 +8,7 @@ table description(trust: Int) -> Str {
   else => "A jackalope, out in the open"
 }
 
-pub view Hideout(trust: Int) {
+pub view Hideout(trust: Int, is_singing: Bool) {
   <svg
     class="hideout trust-{trust}"
     viewBox="0 0 320 280"
@@ -16,7 +16,8 @@ pub view Hideout(trust: Int) {
     aria-label={description(trust)}
   >
     <Saguaro x={296} y={214} size={0.8}/>
-    <g class="place"><Jackalope/></g>
+    <g class="place"><Jackalope is_singing={is_singing}/></g>
+    if is_singing { <g class="voice"><Ripples/></g> }
     <path class="boulder" d="M112 220l6-46 16-24 40-5 58 2 26 12 14 32 2 29z"/>
     <path class="boulder-face" d="M118 174l16-24 40-5 58 2-50 12-34 8-18 34z"/>
     <path class="ground" d="M2320 200L300 210l-120 4H34l-14 8 14 16-16 16-12 18-46 11v60h2360z"/>
@@ -24,8 +25,8 @@ pub view Hideout(trust: Int) {
 }
 
 // It's drawn with its feet at the origin. Its two sides are mirror images.
-view Jackalope() {
-  <g class="jackalope">
+view Jackalope(is_singing: Bool) {
+  <g class="jackalope" class.singing={is_singing}>
     <circle class="cream" cx="35" cy="-16" r="11"/>
     <path class="fur" d="M-30-6q-10-34 12-68h36q22 34 12 68z"/>
     <ellipse class="cream" cy="-34" rx="16" ry="27"/>
@@ -39,6 +40,7 @@ view Jackalope() {
         <circle class="cream" cx={x - 1} cy="-94" r="1.4"/>
       }
     </g>
+    if is_singing { <ellipse class="dark" cy="-71" rx="4" ry="5"/> }
     <path class="pink" d="M-4.5-85h9L0-79z"/>
     <path
       class="whiskers"

@@ -3,6 +3,8 @@ import icons { Icon }
 import ../chain { reply }
 import ../game
 import ../hunt { Entry }
+import ../sound/playback
+import ../sound/score { Voice }
 import ../tune { Tune, notes }
 import ./chart { Chart }
 
@@ -33,6 +35,11 @@ view Welcome() {
 
 view Exchange(entry: Entry, number: Int, on.reuse) {
   live answer = reply(game.current.secret, entry.call)
+  live is_playing = playback.duet.call == entry.call
+
+  fn lit(voice: Voice) -> Int? {
+    if @is_playing { playback.sounding_place(voice) } else { none }
+  }
 
   <li>
     <header>
@@ -46,11 +53,24 @@ view Exchange(entry: Entry, number: Int, on.reuse) {
       >
         <Icon name={icons.pencil}/>
       </button>
+      <button
+        class="ghost icon small"
+        aria-label="Hear call {number} again"
+        data-tip="Hear it again"
+        on.click={game.replay(entry.call)}
+      >
+        <Icon name={icons.play}/>
+      </button>
     </header>
     <div class="tunes">
-      <Chart tune={entry.call} label="Call"/>
+      <Chart tune={entry.call} label="Call" lit={lit(:cowhand)}/>
       <Icon name={icons.arrow_right}/>
-      <Chart tune={@answer} label="Reply"/>
+      <Chart
+        tune={@answer}
+        label="Reply"
+        lit={lit(:jackalope)}
+        to_come={if @is_playing { playback.notes_to_come(:jackalope) } else { 0 }}
+      />
     </div>
   </li>
 }

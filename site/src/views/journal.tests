@@ -1,7 +1,8 @@
 import test_tabs { css, open_tab, wait }
-import ../helpers { journal_size, newest_reply, sing }
+import ../helpers { Silence, journal_size, newest_reply, sing }
+import ../sound/speaker { Speaker }
 
-with test_tabs
+with test_tabs, Speaker = Silence {}
 
 test "the newest call is on top, and one that's sung twice is listed once" {
   tab = open_tab("/")

@@ -18,3 +18,15 @@
 .skin { fill: #dc9f72 }
 .hat { fill: #f6e2b8 }
 .bandanna { fill: #e5452f }
+.head { transform-origin: 0 -96px; transition: rotate 0.2s }
+.head.singing { rotate: -14deg }
+
+.ripples path { fill: none; stroke: var(--paper); stroke-width: 3; stroke-linecap: round; animation: spread 0.9s linear infinite }
+.ripples path:nth-child(2) { animation-delay: -0.3s }
+.ripples path:nth-child(3) { animation-delay: -0.6s }
+
+@keyframes spread { from { scale: 0.3 } to { scale: 1.6; opacity: 0 } }
+
+@media (prefers-reduced-motion: reduce) {
+  .ripples path { animation: none }
+}

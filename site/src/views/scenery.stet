@@ -49,14 +49,22 @@ pub view Saguaro(x: Int, y: Int, size: F64) {
   />
 }
 
-pub view Cowhand() {
+// Rings of sound, which spread to the right from the origin.
+pub view Ripples() {
+  <g class="ripples">
+    for _ in 0..3 { <path d="M52-30a60 60 0 0 1 0 60"/> }
+  </g>
+}
+
+pub view Cowhand(is_singing: Bool) {
   <svg class="cowhand" viewBox="0 0 320 280" aria-hidden="true">
     <Saguaro x={50} y={216} size={1.15}/>
     <g transform="translate(170 214)">
       <path class="legs" d="M-9-52q-9 24-5 48h7M7-52q9 22 6 48h9"/>
       <path class="shirt" d="M-16-50l-2-38q16-14 34 0l-2 38z"/>
       <path class="arms" d="M-13-86l-19 18 17 14M11-86l22 2-8-18"/>
-      <g class="head">
+      if is_singing { <g transform="translate(16 -106) rotate(-12)"><Ripples/></g> }
+      <g class="head" class.singing={is_singing}>
         <circle class="skin" cy="-107" r="12"/>
         <circle class="ground" cx="6" cy="-109" r="1.4"/>
         <ellipse class="ground" cx="8" cy="-102" rx="2.2" ry="2.6"/>

@@ -1,0 +1,55 @@
+// What's being sung just now, and how far it has got.
+import storage
+import ../tune { Note, Tune }
+import ./score { Cue, Voice }
+import ./speaker { Speaker }
+
+pub data Duet { call: Tune = [], reply: Tune = [] }
+
+live mute_setting = storage.slot("jackalope.muted", false)
+pub live is_muted = @mute_setting.value
+
+// The latest duet stays in the sky after it has been sung.
+pub var duet = Duet {}
+var sounding: Cue? = none
+var still_to_come: List<Cue> = []
+
+pub fn sounding_place(voice: Voice) -> Int? {
+  if @sounding is some(cue) and cue.voice == voice { cue.place } else { none }
+}
+
+pub fn notes_to_come(voice: Voice) -> Int { @still_to_come.count(cue => cue.voice == voice) }
+
+pub fn perform(call: Tune, reply: Tune) {
+  @duet = Duet { call, reply }
+  conduct(score.duet(call, reply))
+}
+
+action conduct(cues: List<Cue>) {
+  restart if running
+
+  Speaker.hush()
+  play(cues)
+  @sounding = none
+  @still_to_come = cues
+  origin = Clock.monotonic()
+  for cue in cues {
+    // Each wait is measured from the start, so that late timers don't add up.
+    await sleep(cue.start - (Clock.monotonic() - origin))
+    @sounding = @still_to_come.remove(0)
+    await sleep(cue.start + cue.length - (Clock.monotonic() - origin))
+    @sounding = none
+  }
+}
+
+// Sounds a note as it's tapped in, without cutting the jackalope short.
+pub fn hum(note: Note) { play(score.solo(:cowhand, [note])) }
+
+fn play(cues: [Cue]) {
+  if not @is_muted { Speaker.play(cues) }
+}
+
+pub fn toggle_mute() {
+  @mute_setting.set(not @is_muted)
+  Speaker.hush()
+}

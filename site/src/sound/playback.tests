@@ -1,0 +1,72 @@
+import test_tabs { css, open_tab, wait }
+import ../helpers { Silence, journal_size, sing }
+
+with test_tabs, Speaker = Silence {}
+
+fn last_played() -> List<Text> {
+  latest = Speaker.play.calls.last() else return []
+  latest.args.cues.map(cue => {
+    "{cue.voice.name} {cue.hertz.to_fixed(0)} Hz at {cue.start.ms()} for {cue.length.ms()}"
+  })
+}
+
+test "a note sounds as it's added, moved or held" {
+  tab = open_tab("/")
+  tab.click("Add la")
+  expect last_played() == ["cowhand 440 Hz at 0 for 300"]
+  tab.click("Note 1: do")
+  expect last_played() == ["cowhand 262 Hz at 0 for 300"]
+  tab.click("Hold note 1")
+  expect last_played() == ["cowhand 262 Hz at 0 for 600"]
+}
+
+test "the call is heard and then its reply, and the journal plays the same again" {
+  tab = open_tab("/")
+  sing(tab, "1- 6")
+  heard = last_played()
+  expect heard == [
+    "cowhand 262 Hz at 0 for 600",
+    "cowhand 440 Hz at 600 for 300",
+    "jackalope 440 Hz at 1500 for 300",
+    "jackalope 262 Hz at 1800 for 600",
+  ]
+  sing(tab, "3")
+  tab.click("Hear call 1 again")
+  expect last_played() == heard and journal_size(tab) == 2
+}
+
+test "the reply's notes appear in the sky and the journal as they're sung" {
+  tab = open_tab("/")
+  sing(tab, "1- 6")
+  wait(100ms)
+  expect tab.texts(css(".song.cowhand .lit")) == ["1"]
+  expect tab.count(css(".journal .unsung")) == 2
+  wait(1500ms)
+  expect tab.texts(css(".song.jackalope .lit")) == ["6"]
+  expect tab.texts(css(".journal .lit")) == ["6"] and tab.count(css(".journal .unsung")) == 1
+  wait(1s)
+  expect tab.count(css(".lit")) == 0 and tab.count(css(".unsung")) == 0
+}
+
+test "a new call cuts the last one short, and leaves its reply written in full" {
+  tab = open_tab("/")
+  sing(tab, "1 2 3")
+  wait(400ms)
+  hushes = Speaker.hush.calls.size
+  sing(tab, "7")
+  wait(100ms)
+  expect Speaker.hush.calls.size == hushes + 1
+  expect tab.texts(css(".song .lit")) == ["7"]
+  expect tab.count(css(".journal li:last-child .unsung")) == 0
+}
+
+test "a muted page stays silent, even after a reload" {
+  tab = open_tab("/")
+  tab.click("Mute")
+  tab.reload()
+  sing(tab, "1 2")
+  expect last_played().is_empty()
+  tab.click("Mute")
+  tab.click("Hear call 1 again")
+  expect last_played().size == 4
+}

@@ -1,0 +1,103 @@
+// The singers, made of oscillators and filters. A voice is a buzz that's shaped into a vowel by two
+// resonances, which are called formants.
+import browser
+import ./score { Cue, hertz_of }
+
+table Vowel | first_formant: F64 | second_formant: F64 {
+  ah        | 720.0              | 1150.0
+  oh        | 500.0              | 860.0
+  ay        | 560.0              | 1950.0
+  ee        | 420.0              | 2600.0
+  oo        | 430.0              | 900.0
+}
+
+// `origin` is the time on the audio clock from which the cues count.
+pub fn sound(cues: [Cue], origin: F64, output: AudioNode) {
+  for at, cue in cues {
+    start = origin + seconds(cue.start)
+    match cue.voice {
+      :cowhand => croon(cue, start, output)
+      :jackalope => {
+        last_hertz = if cue.place > 0 { cues[at - 1].hertz } else { cue.hertz * 0.8 }
+        yodel(cue, last_hertz, start, output)
+      }
+    }
+  }
+}
+
+fn seconds(time: Duration) -> F64 { F64(time.ms()) / 1000.0 }
+
+fn croon(cue: Cue, start: F64, output: AudioNode) {
+  end = start + seconds(cue.length)
+  throat = OscillatorNode(output.context, type: :sawtooth, frequency: cue.hertz)
+  add_vibrato(throat, 10.0, start, end)
+  shape(throat, :ah, 0.3, breath(start, end, panned(-0.45, output)))
+  throat.start(start)
+  throat.stop(end)
+}
+
+// A yodel flips between a brassy chest voice and a pure head voice, and cracks on the way.
+fn yodel(cue: Cue, last_hertz: F64, start: F64, output: AudioNode) {
+  end = start + seconds(cue.length)
+  throat = OscillatorNode(output.context, type: :sawtooth)
+  overshoot = if cue.hertz > last_hertz { 1.04 } else { 0.97 }
+  throat.frequency.set_value_at_time(last_hertz, start)
+  throat.frequency.exponential_ramp_to_value_at_time(cue.hertz * overshoot, start + 0.045)
+  throat.frequency.exponential_ramp_to_value_at_time(cue.hertz, start + 0.08)
+  add_vibrato(throat, 38.0, start, end)
+
+  is_head_voice = cue.hertz >= hertz_of(5)
+  brightness = if is_head_voice { 0.45 } else { 1.1 }
+  vowel = syllable(is_head_voice, cue.place % 2 == 0)
+  shape(throat, vowel, brightness, breath(start, end, panned(0.45, output)))
+  throat.start(start)
+  throat.stop(end)
+}
+
+// These make "yo-lay-ee-hoo".
+table syllable(is_head_voice: Bool, is_first_of_pair: Bool) -> Vowel {
+  false | true  => :oh
+  false | false => :ay
+  true  | true  => :ee
+  true  | false => :oo
+}
+
+fn shape(throat: OscillatorNode, vowel: Vowel, brightness: F64, output: AudioNode) {
+  context = output.context
+
+  // This keeps the note's own pitch strong, whichever vowel it's sung on.
+  body = BiquadFilterNode(context, type: :lowpass, frequency: 520)
+  throat.connect(body).connect(GainNode(context, gain: 0.7)).connect(output)
+  for formant in [vowel.first_formant, vowel.second_formant] {
+    resonance = BiquadFilterNode(context, type: :bandpass, frequency: formant, q: 5)
+    throat.connect(resonance).connect(GainNode(context, gain: brightness)).connect(output)
+  }
+}
+
+// The wobble grows as a note is held, up to this many hundredths of a semitone.
+fn add_vibrato(throat: OscillatorNode, cents: F64, start: F64, end: F64) {
+  wobble = OscillatorNode(throat.context, frequency: 6)
+  depth = GainNode(throat.context, gain: 0)
+  depth.gain.set_value_at_time(0, start + 0.1)
+  depth.gain.linear_ramp_to_value_at_time(cents, start + 0.45)
+  wobble.connect(depth).connect(throat.detune)
+  wobble.start(start)
+  wobble.stop(end)
+}
+
+// Each note dies away before the next, so that two short ones can't be taken for a long one.
+fn breath(start: F64, end: F64, output: AudioNode) -> AudioNode {
+  volume = GainNode(output.context, gain: 0)
+  volume.gain.set_value_at_time(0, start)
+  volume.gain.linear_ramp_to_value_at_time(0.4, start + 0.025)
+  volume.gain.linear_ramp_to_value_at_time(0.3, end - 0.07)
+  volume.gain.linear_ramp_to_value_at_time(0, end - 0.015)
+  volume.connect(output)
+  volume
+}
+
+fn panned(pan: F64, output: AudioNode) -> AudioNode {
+  panner = StereoPannerNode(output.context, pan: pan)
+  panner.connect(output)
+  panner
+}
