@@ -2,6 +2,7 @@ import widgets/tooltips { Tooltips }
 import ./sound/speaker { Speaker, WebAudio }
 import ./tune { Tune }
 import ./views/calling { Calling }
+import ./views/field_guide { FieldGuide }
 import ./views/journal { Journal }
 import ./views/scene { Scene }
 
@@ -15,6 +16,7 @@ view Page() {
     <div class="camp">
       <Calling draft={edit @draft}/>
       <Journal on.reuse={@draft = value}/>
+      <FieldGuide/>
     </div>
     <Tooltips/>
   </main>

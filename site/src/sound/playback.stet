@@ -25,6 +25,12 @@ pub fn perform(call: Tune, reply: Tune) {
   conduct(score.duet(call, reply))
 }
 
+// The cowhand sings both halves of an example, since it says nothing about this jackalope.
+pub fn demonstrate(before: Tune, after: Tune) {
+  @duet = Duet {}
+  conduct(score.duet(before, after).map(cue => Cue { ..cue, voice: :cowhand }))
+}
+
 action conduct(cues: List<Cue>) {
   restart if running
 

@@ -70,3 +70,18 @@ test "a muted page stays silent, even after a reload" {
   tab.click("Hear call 1 again")
   expect last_played().size == 4
 }
+
+test "the cowhand sings the guide's examples, so nobody takes one for the jackalope's reply" {
+  tab = open_tab("/")
+  sing(tab, "5- 3")
+  tab.click("Hear Gallop")
+  expect last_played() == [
+    "cowhand 392 Hz at 0 for 600",
+    "cowhand 330 Hz at 600 for 300",
+    "cowhand 392 Hz at 1500 for 300",
+    "cowhand 392 Hz at 1800 for 300",
+    "cowhand 330 Hz at 2100 for 300",
+  ]
+  wait(1600ms)
+  expect tab.count(css(".lit")) == 0 and tab.count(css(".unsung")) == 0
+}
