@@ -42,6 +42,9 @@ p { margin: 0 }
 }
 
 .panel > header { display: flex; align-items: baseline; justify-content: space-between; gap: 0.5rem }
+.panel > .row { --gap: 0.25rem }
+.panel > .row > .ghost { padding-inline: 0.45rem }
+.turn { outline: none }
 .panel h2 { font-size: 1.2rem }
 .aside { color: var(--faded-ink); font-size: 0.85rem; line-height: 1.35 }
 

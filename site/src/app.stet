@@ -1,23 +1,38 @@
+import widgets/toasts { ToastList }
 import widgets/tooltips { Tooltips }
+import ./game
 import ./sound/speaker { Speaker, WebAudio }
-import ./tune { Tune }
 import ./views/calling { Calling }
+import ./views/coaxing { Outcome, Question }
 import ./views/field_guide { FieldGuide }
 import ./views/journal { Journal }
 import ./views/scene { Scene }
+import ./views/victory { Victory }
 
 with Speaker = WebAudio {}
 
 view Page() {
-  var draft: Tune = []
-
   <main class="light">
     <Scene/>
     <div class="camp">
-      <Calling draft={edit @draft}/>
-      <Journal on.reuse={@draft = value}/>
+      <div class="turn" tabindex="-1"><Turn/></div>
+      <Journal/>
       <FieldGuide/>
     </div>
     <Tooltips/>
+    <ToastList/>
   </main>
+}
+
+// The panel for whatever the player does next.
+view Turn() {
+  if game.verdict is some(verdict) {
+    <Outcome verdict={verdict}/>
+  } else if game.question is some(call) {
+    <Question call={call}/>
+  } else if game.current.stage() == :won {
+    <Victory/>
+  } else {
+    <Calling/>
+  }
 }

@@ -2,7 +2,7 @@
 import test_tabs { BrowserTab, css }
 import ./sound/score { Cue }
 import ./sound/speaker { Speaker }
-import ./tune { Note, notes, step_name }
+import ./tune { Note, Tune, notes, step_name }
 
 // With this speaker, a test doesn't need a real browser.
 pub data Silence {}
@@ -29,3 +29,20 @@ pub fn newest_reply(tab: BrowserTab) -> Text {
 }
 
 pub fn journal_size(tab: BrowserTab) -> Int { tab.count(css(".journal li")) }
+
+// Reads the final call off the page, as a screen reader would.
+pub fn final_call(tab: BrowserTab) -> Tune {
+  (_, some(words)) = tab.name_of(css(".question .chart")).cut(':') else panic("it has a label")
+  words.split(',').list().map(word => {
+    step = [1, 2, 3, 4, 5, 6, 7].first_where(step => word.ends_with(step_name(step)))
+    Note {
+      step: step else panic("it names a step"),
+      beats: if word.contains("long") { 2 } else { 1 },
+    }
+  })
+}
+
+pub fn predict(tab: BrowserTab, tune: [Note]) {
+  tap_in(tab, tune)
+  tab.click("Predict")
+}

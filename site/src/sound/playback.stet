@@ -25,6 +25,14 @@ pub fn perform(call: Tune, reply: Tune) {
   conduct(score.duet(call, reply))
 }
 
+// The player has already heard a final call, so only its reply is sung.
+pub fn answer(call: Tune, reply: Tune) {
+  @duet = Duet { call, reply }
+  conduct(score.solo(:jackalope, reply))
+}
+
+pub fn stop() { perform([], []) }
+
 // The cowhand sings both halves of an example, since it says nothing about this jackalope.
 pub fn demonstrate(before: Tune, after: Tune) {
   @duet = Duet {}

@@ -1,28 +1,31 @@
 // The panel in which the player makes up a call and sings it.
 import icons { Icon }
+import ../draft
 import ../game
-import ../tune { Tune, longest_call }
 import ./composer { Composer }
 
-pub view Calling(edit draft: Tune) {
-  fn sing() {
-    if @draft.is_empty() { return }
-    game.sing(@draft)
-    @draft = []
-  }
+pub view Calling() {
+  live is_empty = draft.notes.is_empty()
 
-  <form class="panel" aria-label="Your call" on.submit={sing()}>
+  <form class="panel" aria-label="Your call" on.submit={draft.send()}>
     <header>
       <h2>"Your call"</h2>
-      <p class="aside">"{@draft.size} of {longest_call} notes"</p>
+      <p class="aside">"{draft.notes.size} of {draft.room} notes"</p>
     </header>
-    <Composer tune={edit @draft} room={longest_call}/>
+    <Composer/>
     <div class="row">
-      <button class="primary" disabled={@draft.is_empty()}>
-        <Icon name={icons.music}/>"Sing it"
-      </button>
-      <button type="button" class="ghost" disabled={@draft.is_empty()} on.click={@draft = []}>
+      <button class="primary" disabled={@is_empty}><Icon name={icons.music}/>"Sing it"</button>
+      <button type="button" class="ghost" disabled={@is_empty} on.click={draft.set([])}>
         "Clear"
+      </button>
+      <button
+        type="button"
+        class="end"
+        disabled={game.entries.is_empty()}
+        data-tip="Predict its replies to three new calls"
+        on.click={game.start_coaxing()}
+      >
+        <Icon name={icons.rabbit}/>"Coax it out"
       </button>
     </div>
   </form>

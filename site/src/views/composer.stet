@@ -1,24 +1,13 @@
 // The grid that a tune is tapped into. Each note is a column of radio buttons, which gives it the
 // arrow keys and a name for screen readers.
 import icons { Icon }
-import ../sound/playback
-import ../tune { Note, Step, Tune, scale_size, step_name }
+import ../draft
+import ../tune { Note, scale_size, step_name }
 
-pub view Composer(edit tune: Tune, room: Int) {
-  live is_full = @tune.size >= room
+pub view Composer() {
+  live is_full = draft.notes.size >= draft.room
 
-  fn add(step: Step) {
-    if @tune.size >= room { return }
-    @tune.push(Note { step })
-    playback.hum(Note { step })
-  }
-
-  fn set(at: Int, note: Note) {
-    @tune[at] = note
-    playback.hum(note)
-  }
-
-  <div class="composer" tabindex="-1">
+  <div id="composer" class="composer" tabindex="-1">
     <div class="keys">
       for step in reverse 1..=scale_size {
         <button
@@ -26,23 +15,28 @@ pub view Composer(edit tune: Tune, room: Int) {
           class="plain step-{step}"
           aria-label="Add {step_name(step)}"
           aria-disabled={@is_full}
-          on.click={add(step)}
+          on.click={draft.add(step)}
         >
           <b>"{step}"</b>
           {step_name(step)}
         </button>
       }
     </div>
-    for at, note in @tune key at {
-      <Column note={note} place={at + 1} on.set={set(at, value)} on.remove={@tune.remove(at)}/>
+    for at, note in draft.notes key at {
+      <Column
+        note={note}
+        place={at + 1}
+        on.set={draft.change(at, value)}
+        on.remove={draft.remove(at)}
+      />
     }
     if not @is_full {
       // This does the same as the keys, so it's left to the pointer.
-      <div class="open-lanes" style.flex-grow={room - @tune.size} aria-hidden="true">
+      <div class="open-lanes" style.flex-grow={draft.room - draft.notes.size} aria-hidden="true">
         for step in reverse 1..=scale_size {
-          <div class="lane step-{step}" on.click={add(step)}></div>
+          <div class="lane step-{step}" on.click={draft.add(step)}></div>
         }
-        if @tune.is_empty() { <p>"Tap high or low to add a note"</p> }
+        if draft.notes.is_empty() { <p>"Tap high or low to add a note"</p> }
       </div>
     }
   </div>

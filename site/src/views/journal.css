@@ -5,6 +5,8 @@ li header { display: flex; align-items: center; gap: 0.25rem }
 li header button:first-of-type { margin-left: auto }
 h3 { margin-right: 0.25rem; color: var(--faded-ink); font-size: 0.85rem; white-space: nowrap }
 .tag { padding: 0.05rem 0.5rem; border-radius: 1rem; background: var(--paper-shade); font-size: 0.75rem }
+.tag.good { background: #dcebc8; color: var(--sage) }
+.tag.bad { background: #fbd9c8; color: #96301a }
 .tunes { display: flex; flex-wrap: wrap; align-items: center; gap: 0.5rem; font-size: 1rem }
 .welcome { display: grid; justify-items: center; gap: 0.9rem; padding: 0.75rem 0.5rem; text-align: center }
 blockquote { margin: 0; padding: 0; border: 0; color: var(--rust); font: italic 1.1rem/1.4 var(--font-heading) }

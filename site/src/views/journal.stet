@@ -1,14 +1,15 @@
 // Every call that the jackalope has answered, with the newest on top.
 import icons { Icon }
 import ../chain { reply }
+import ../draft
 import ../game
 import ../hunt { Entry }
 import ../sound/playback
 import ../sound/score { Voice }
-import ../tune { Tune, notes }
+import ../tune { notes }
 import ./chart { Chart }
 
-pub view Journal(on.reuse: Tune) {
+pub view Journal() {
   <section class="panel journal" aria-label="Journal" tabindex="-1">
     <header><h2>"Journal"</h2></header>
     if game.entries.is_empty() {
@@ -16,7 +17,7 @@ pub view Journal(on.reuse: Tune) {
     } else {
       <ol>
         for at, entry in reverse game.entries key at {
-          <Exchange entry={entry} number={at + 1} on.reuse={on.reuse(entry.call)}/>
+          <Exchange entry={entry} number={at + 1}/>
         }
       </ol>
     }
@@ -33,7 +34,7 @@ view Welcome() {
   </div>
 }
 
-view Exchange(entry: Entry, number: Int, on.reuse) {
+view Exchange(entry: Entry, number: Int) {
   live answer = reply(game.current.secret, entry.call)
   live is_playing = playback.duet.call == entry.call
 
@@ -41,15 +42,28 @@ view Exchange(entry: Entry, number: Int, on.reuse) {
     if @is_playing { playback.sounding_place(voice) } else { none }
   }
 
+  fn vary() {
+    game.leave_verdict()
+    draft.set(entry.call)
+    Window.focus("composer")
+  }
+
   <li>
     <header>
       <h3>"Call {number}"</h3>
-      if @answer == entry.call { <span class="tag">"Came back unchanged"</span> }
+      if game.current.is_miss(entry) {
+        <span class="tag bad">"Missed"</span>
+      } else if entry.guess is not none {
+        <span class="tag good">"Predicted"</span>
+      } else if @answer == entry.call {
+        <span class="tag">"Came back unchanged"</span>
+      }
       <button
         class="ghost icon small"
         aria-label="Vary call {number}"
         data-tip="Vary this call"
-        on.click={on.reuse()}
+        disabled={game.current.stage() != :calling}
+        on.click={vary()}
       >
         <Icon name={icons.pencil}/>
       </button>

@@ -1,0 +1,87 @@
+import test_tabs { css, open_tab }
+import ../helpers { Silence, final_call, journal_size, predict, sing, tap_in }
+import ../sound/speaker { Speaker }
+import ../tune { notes, spoken }
+
+with test_tabs, Speaker = Silence {}
+
+fn coaxing_tab() -> test_tabs.BrowserTab {
+  tab = open_tab("/")
+  expect tab.is_disabled("Coax it out")
+  sing(tab, "1 2 3")
+  tab.click("Coax it out")
+  tab
+}
+
+test "three right predictions draw the jackalope out a little at a time" {
+  tab = coaxing_tab()
+  expect tab.is_visible("Final call 1 of 3")
+  predict(tab, final_call(tab).reversed())
+  expect tab.is_visible("Something stirs behind the boulder. 2 to go.")
+  expect tab.name_of(css(".hideout")) == "Antlers and long ears, behind a boulder"
+  tab.click("Next call")
+  predict(tab, final_call(tab).reversed())
+  expect tab.name_of(css(".hideout")) == "A jackalope peeking over a boulder"
+  tab.click("Next call")
+  expect tab.is_visible("Final call 3 of 3")
+  last_reply = final_call(tab).reversed()
+  predict(tab, last_reply)
+  expect tab.name_of(css(".hideout")) == "A jackalope, out in the open"
+  expect tab.texts(css(".victory h3")) == ["1. Backtrack"]
+  expect tab.name_of(css(".victory [aria-label^=After]")) == "After Backtrack: {spoken(last_reply)}"
+  expect tab.texts(css(".journal .tag")) == ["Predicted", "Predicted", "Predicted"]
+}
+
+test "a miss shows both tunes, and sends the jackalope back into hiding" {
+  tab = coaxing_tab()
+  first = final_call(tab)
+  predict(tab, first.reversed())
+  tab.click("Next call")
+  second = final_call(tab)
+  predict(tab, notes("1 2 3 4 5 6 7 1-"))
+  expect tab.name_of(css("[aria-label^='You predicted']"))
+    == "You predicted: do, re, mi, fa, sol, la, ti, long do"
+  expect tab.name_of(css("[aria-label^='It yodeled']")) == "It yodeled: {spoken(second.reversed())}"
+  expect tab.name_of(css(".hideout")) == "The tips of two antlers, behind a boulder"
+  expect tab.texts(css(".journal .tag")) == ["Missed", "Predicted"]
+
+  tab.click("Keep listening")
+  tab.click("Coax it out")
+  expect tab.is_visible("Final call 1 of 3") and not [first, second].has(final_call(tab))
+}
+
+test "a final call's reply is neither played nor drawn before the prediction" {
+  tab = coaxing_tab()
+  tab.click("Hear the final call")
+  played = Speaker.play.calls.last() else panic("the call was played")
+  expect played.args.cues.size == 4 and played.args.cues.all(cue => cue.voice == :cowhand)
+  expect tab.count(css(".song.cowhand svg")) == 1 and tab.count(css(".song.jackalope svg")) == 0
+  expect journal_size(tab) == 1 and tab.is_disabled("Vary call 1")
+}
+
+test "backing off brings the same call again, unless the player then tries it" {
+  tab = coaxing_tab()
+  peeked = final_call(tab)
+  tab.click("Back off")
+  tab.click("Coax it out")
+  expect final_call(tab) == peeked
+  tab.click("Back off")
+  tap_in(tab, peeked)
+  tab.click("Sing it")
+  tab.click("Coax it out")
+  expect final_call(tab) != peeked
+}
+
+test "a half-made call outlasts a round, and a half-made prediction doesn't" {
+  tab = open_tab("/")
+  sing(tab, "1 2 3")
+  tap_in(tab, notes("7 6"))
+  tab.click("Coax it out")
+  expect tab.is_disabled("Predict")
+  tab.click("Copy the call")
+  expect tab.count(css(".column")) == 4
+  tab.click("Back off")
+  expect tab.is_visible("2 of 6 notes") and tab.is_checked("Note 1: ti")
+  tab.click("Coax it out")
+  expect tab.is_disabled("Predict")
+}
