@@ -1,25 +1,56 @@
 // The canyon that the player is in, and their hunt there.
+import router
+import storage
 import widgets/toasts
-import ./canyon
+import ./canyon { Number }
 import ./chain { reply }
-import ./hunt { Hunt }
 import ./sound/playback
+import ./travels { Travels, Visit }
 import ./tune { Tune }
 
 pub data Verdict { call: Tune, guess: Tune, answer: Tune }
 
-pub var here = canyon.numbered(1)
-pub var current = Hunt(@here.secret)
+live saved = storage.slot("jackalope.travels", Travels {})
+pub live progress = @saved.value
+
+// This is read once, so that playing in another tab doesn't move this one.
+var default_number: Number = @progress.last_canyon
+
+pub live here = canyon.numbered(number_in_address() else @default_number)
+live visit = @progress.visit(@here)
+pub live current = @visit.hunt
 pub live entries = @current.entries()
 pub live question = @current.question()
 
 // The latest prediction, until the player has looked it over.
 pub var verdict: Verdict? = none
 
+task arrive {
+  restart on @here.number
+
+  @verdict = none
+  playback.stop()
+}
+
+fn number_in_address() -> Number? {
+  written = try router.query("canyon")
+  Number.of(try written.to_int())
+}
+
+// This changes the newest save, which another tab may have written.
+fn change(make_change: pure fn(edit Visit)) {
+  place = copy @here
+  @saved.change(it => {
+    var changed = it.visit(place)
+    make_change(edit changed)
+    it.record(place.number, changed)
+  })
+}
+
 pub fn sing(call: Tune) {
   if @current.stage() != :calling { return }
   @verdict = none
-  @current.sing(call)
+  change(it => it.hunt.sing(call))
   replay(call)
 }
 
@@ -28,7 +59,7 @@ pub fn replay(call: Tune) { playback.perform(call, reply(@current.secret, call))
 pub fn start_coaxing() {
   // Backing out and starting again brings the same calls, so nobody can shop for easy ones.
   seed = @here.number * 1000 + @entries.size
-  @current.start_coaxing(seed)
+  change(it => it.hunt.start_coaxing(seed))
   if @question is none {
     toasts.show("You’ve tried every call that it could ask you.")
   }
@@ -37,7 +68,7 @@ pub fn start_coaxing() {
 }
 
 pub fn stop_coaxing() {
-  @current.stop_coaxing()
+  change(it => it.hunt.stop_coaxing())
   playback.stop()
 }
 
@@ -48,7 +79,7 @@ pub fn play_question() {
 pub fn predict(guess: Tune) {
   call: Tune = @question else return
   answer = reply(@current.secret, call)
-  @current.predict(guess)
+  change(it => it.hunt.predict(guess))
   playback.answer(call, answer)
   if @current.stage() != :won { @verdict = Verdict { call, guess, answer } }
 }

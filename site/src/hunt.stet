@@ -1,4 +1,5 @@
 // One player's hunt for one jackalope, from the first call until it comes out.
+import json { Json }
 import ./chain { Chain, reply }
 import ./finals { are_fair, final_count }
 import ./tune { Note, Tune, longest_call }
@@ -7,7 +8,7 @@ pub type Stage = calling | coaxing | won
 
 // A call that the jackalope has answered. A final call also has what the player predicted. The
 // reply isn't kept, but worked out from the secret, so it can't come to differ from a later one.
-pub data Entry { call: Tune, guess: Tune? = none }
+pub data Entry is Json { call: Tune, guess: Tune? = none }
 
 pub type Hunt {
   pub readonly secret: Chain,
@@ -21,6 +22,8 @@ pub type Hunt {
   // A round has only right predictions, so nobody wins without three in a row.
   claim @guesses.size <= @final_calls.size
   claim every at in 0..@guesses.size { @guesses[at] == reply(@secret, @final_calls[at]) }
+
+pub Hunt is Json
 
 pub fn calls_in(entries: [Entry]) -> List<Tune> { entries.map(entry => entry.call) }
 

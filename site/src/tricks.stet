@@ -1,4 +1,5 @@
 // The twelve tricks that a jackalope may know, and what each does to a tune.
+import json { Json }
 import ./tune { Note, Tune, scale_size }
 
 const smallest_leap = 3
@@ -16,6 +17,8 @@ pub type Trick =
   | hiccup
   | stepping_stone
   | tight_lip
+
+pub Trick is Json
 
 pub fn Trick.apply(self, tune: [Note]) -> Tune {
   // No trick leaves the player listening to silence, or more than doubles a tune.

@@ -1,5 +1,6 @@
 // Notes and tunes. The types allow only whole scale steps and whole beats, so no trick can sing
 // anything else.
+import json { Json }
 
 pub const scale_size = 7
 pub const longest_call = 6
@@ -8,7 +9,7 @@ const step_names: List<Text> = ["do", "re", "mi", "fa", "sol", "la", "ti"]
 
 pub type Step = Int where 1 <= it <= scale_size
 pub type Beats = Int where 1 <= it <= 2
-pub data Note { step: Step, beats: Beats = 1 }
+pub data Note is Json { step: Step, beats: Beats = 1 }
 pub type Tune = List<Note>
 
 pub fn step_name(step: Step) -> Text { step_names[step - 1] }

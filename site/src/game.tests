@@ -1,0 +1,58 @@
+import test_tabs { open_tab }
+import ./helpers { Silence, final_call, journal_size, newest_reply, tap_in }
+import ./sound/speaker { Speaker }
+import ./tune { notes }
+
+with test_tabs, Speaker = Silence {}
+
+test "the address picks the canyon, whose tricks act in their order" {
+  tab = open_tab("/?canyon=8")
+  expect tab.is_visible("Buzzard Narrows · 3 secret tricks")
+
+  // Hiccup makes 1 2- 6 6, Backtrack makes 6 6 2- 1, and Waterhole makes 2 2 6- 7.
+  helpers.sing(tab, "1 2- 6")
+  expect newest_reply(tab) == "Reply: re, re, long la, ti"
+}
+
+test "an address that names no canyon opens the last one that was played" {
+  tab = open_tab("/?canyon=2")
+  helpers.sing(tab, "1 5")
+  tab.visit(each("/", "/?canyon=0", "/?canyon=moon", "/?canyon=99999999999999999999"))
+  expect tab.is_visible("Sagebrush Draw · 1 secret trick") and journal_size(tab) == 1
+}
+
+test "a reload keeps the journal and the round in progress" {
+  tab = open_tab("/")
+  helpers.sing(tab, "1 2")
+  tab.click("Coax it out")
+  helpers.predict(tab, final_call(tab).reversed())
+  tab.click("Next call")
+  waiting = final_call(tab)
+  tab.reload()
+  expect tab.is_visible("Final call 2 of 3") and final_call(tab) == waiting
+  expect journal_size(tab) == 2
+}
+
+test "two tabs share one hunt, so a second tab can't try out a final call" {
+  (first, second) = (open_tab("/"), open_tab("/"))
+  tap_in(second, notes("3 4"))
+  helpers.sing(first, "1 2")
+  second.click("Sing it")
+  expect journal_size(first) == 2 and journal_size(second) == 2
+  first.click("Coax it out")
+  expect not second.is_visible("Sing it") and final_call(second) == final_call(first)
+}
+
+test "a save that's damaged, or that claims a win with wrong predictions, is set aside" {
+  tab = open_tab("/")
+  helpers.sing(tab, "1 2")
+  tab.click("Coax it out")
+  text = tab.stored(:local, "jackalope.travels") else panic("the hunt was saved")
+  damaged = each(
+    text.replace("backtrack", "moonwalk"),
+    text.replace(`"guesses":[]`, `"guesses":[[],[],[]]`),
+  )
+  tab.store(:local, "jackalope.travels", damaged)
+  tab.reload()
+  expect tab.is_visible("Try do, mi, sol")
+}
