@@ -8,6 +8,7 @@ import ../sound/playback
 import ../sound/score { Voice }
 import ../tune { notes }
 import ./chart { Chart }
+import ./suspects { Suspects }
 
 pub view Journal() {
   <section class="panel journal" aria-label="Journal" tabindex="-1">
@@ -15,6 +16,7 @@ pub view Journal() {
     if game.entries.is_empty() {
       <Welcome/>
     } else {
+      <Suspects/>
       <ol>
         for at, entry in reverse game.entries key at {
           <Exchange entry={entry} number={at + 1}/>

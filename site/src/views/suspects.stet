@@ -1,0 +1,23 @@
+// Shows how far the calls so far have narrowed things down, without saying which tricks are left.
+import ../game
+import ../hunt { calls_in }
+import ../lineup
+
+pub view Suspects() {
+  live total = lineup.with_trick_count(game.current.secret.size).size
+  live left = lineup.suspects(game.current.secret, calls_in(game.entries)).size
+
+  // On this scale, halving the suspects always moves the bar by the same amount.
+  live narrowed = 1.0 - F64(max(@left, 1)).ln() / F64(@total).ln()
+
+  <div class="suspects">
+    <progress aria-label="How far it’s narrowed down" max="1" value={@narrowed}></progress>
+    <p class="aside">
+      if @left <= 1 {
+        "Only one jackalope fits these replies. You have all the clues you need."
+      } else {
+        "{@left} of {@total} possible jackalopes fit these replies."
+      }
+    </p>
+  </div>
+}
