@@ -59,6 +59,8 @@ p { margin: 0 }
   padding: 0 1rem 2rem;
 }
 
+.clues { display: grid; grid-template-columns: minmax(0, 1fr); gap: inherit }
+
 @media (max-width: 1080px) {
   .camp { grid-template-columns: repeat(2, minmax(0, 1fr)) }
 }

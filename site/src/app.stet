@@ -5,6 +5,7 @@ import ./sound/speaker { Speaker, WebAudio }
 import ./views/calling { Calling }
 import ./views/coaxing { Outcome, Question }
 import ./views/field_guide { FieldGuide }
+import ./views/hunch { Hunch }
 import ./views/journal { Journal }
 import ./views/scene { Scene }
 import ./views/victory { Victory }
@@ -16,7 +17,7 @@ view Page() {
     <Scene/>
     <div class="camp">
       <div class="turn" tabindex="-1"><Turn/></div>
-      <Journal/>
+      <div class="clues"><Hunch/><Journal/></div>
       <FieldGuide/>
     </div>
     <Tooltips/>

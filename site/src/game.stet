@@ -1,11 +1,13 @@
 // The canyon that the player is in, and their hunt there.
 import router
 import storage
+import extra/sortable
 import widgets/toasts
 import ./canyon { Number }
 import ./chain { reply }
 import ./sound/playback
 import ./travels { Travels, Visit }
+import ./tricks { Trick }
 import ./tune { Tune }
 
 pub data Verdict { call: Tune, guess: Tune, answer: Tune }
@@ -19,6 +21,7 @@ var default_number: Number = @progress.last_canyon
 pub live here = canyon.numbered(number_in_address() else @default_number)
 live visit = @progress.visit(@here)
 pub live current = @visit.hunt
+pub live notebook = @visit.notebook
 pub live entries = @current.entries()
 pub live question = @current.question()
 
@@ -87,4 +90,12 @@ pub fn predict(guess: Tune) {
 pub fn leave_verdict() {
   @verdict = none
   play_question()
+}
+
+pub fn toggle_suspicion(trick: Trick) { change(it => it.notebook.toggle_suspicion(trick)) }
+
+pub fn toggle_ruling_out(trick: Trick) { change(it => it.notebook.toggle_ruling_out(trick)) }
+
+pub fn reorder_hunch(move: sortable.Move<Int>) {
+  change(it => move.apply(edit it.notebook.hunch, trick => Int(trick)))
 }

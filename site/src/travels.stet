@@ -2,8 +2,9 @@
 import json { Json }
 import ./canyon { Canyon, Number }
 import ./hunt { Hunt }
+import ./notebook { Notebook }
 
-pub data Visit is Json { hunt: Hunt }
+pub data Visit is Json { hunt: Hunt, notebook: Notebook = Notebook {} }
 
 pub data Travels is Json { last_canyon: Number = 1, visits: Map<Int, Visit> = Map() }
 

@@ -1,5 +1,7 @@
 // The tricks that a jackalope may know, each with an example to listen to.
 import icons { Icon }
+import ../chain { most_tricks }
+import ../game
 import ../guide
 import ../sound/playback
 import ../tricks { Trick }
@@ -21,7 +23,8 @@ view TrickRow(trick: Trick) {
   live about = guide.describe(trick)
   live answer = trick.apply(@about.example)
 
-  <li>
+  <li class.ruled-out={game.notebook.ruled_out.has(trick)}>
+    <Marks trick={trick}/>
     <div class="words">
       <h3>{@about.name}</h3>
       <p class="aside">{@about.rule}</p>
@@ -37,4 +40,30 @@ view TrickRow(trick: Trick) {
       <Chart tune={@answer} label="After"/>
     </button>
   </li>
+}
+
+view Marks(trick: Trick) {
+  live is_suspected = game.notebook.hunch.has(trick)
+
+  <div class="marks">
+    <button
+      class="plain suspect"
+      aria-label="Suspect {guide.name_of(trick)}"
+      aria-pressed={@is_suspected}
+      data-tip={if @is_suspected { "In your hunch" } else { "Add to your hunch" }}
+      disabled={not @is_suspected and game.notebook.hunch.size >= most_tricks}
+      on.click={game.toggle_suspicion(trick)}
+    >
+      <Icon name={if @is_suspected { icons.check } else { icons.plus }}/>
+    </button>
+    <button
+      class="plain rule-out"
+      aria-label="Rule out {guide.name_of(trick)}"
+      aria-pressed={game.notebook.ruled_out.has(trick)}
+      data-tip="Rule it out"
+      on.click={game.toggle_ruling_out(trick)}
+    >
+      <Icon name={icons.ban}/>
+    </button>
+  </div>
 }

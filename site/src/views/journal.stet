@@ -8,6 +8,7 @@ import ../sound/playback
 import ../sound/score { Voice }
 import ../tune { notes }
 import ./chart { Chart }
+import ./hunch { Mismatch }
 import ./suspects { Suspects }
 
 pub view Journal() {
@@ -88,5 +89,6 @@ view Exchange(entry: Entry, number: Int) {
         to_come={if @is_playing { playback.notes_to_come(:jackalope) } else { 0 }}
       />
     </div>
+    <Mismatch call={entry.call}/>
   </li>
 }

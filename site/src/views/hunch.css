@@ -1,0 +1,24 @@
+.hunch { gap: 0.4rem; outline: none }
+.hunch > p { min-height: 2.3rem }
+.fit { color: var(--rust); font-weight: 600 }
+.fit.full { color: var(--sage) }
+
+.hunch :global(ul) { display: flex; flex-wrap: wrap; gap: 0.3rem; min-height: 2.3rem; margin: 0; padding: 0 }
+
+.hunch :global(li) {
+  display: flex;
+  align-items: center;
+  gap: 0.1rem;
+  margin: 0;
+  padding: 0 0.35rem 0 0;
+  border: 1px solid #d9a53f;
+  border-radius: 8px;
+  background: var(--gold);
+}
+
+.name { font-size: 0.82rem; font-weight: 600 }
+.hunch button { display: grid; place-content: center; width: 1.25rem; height: 1.75rem; min-height: 0 }
+
+.mismatch { display: flex; align-items: center; gap: 0.75rem; margin-top: 0.4rem; padding: 0.25rem 0.6rem; border-radius: 8px; background: #fbe3cd; font-size: 0.85rem }
+.mismatch p { color: #96301a; font-size: 0.8rem }
+.mismatch :global(svg) { flex-shrink: 1; min-width: 0 }

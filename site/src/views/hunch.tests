@@ -1,0 +1,36 @@
+import test_tabs { css, open_tab }
+import ../helpers { Silence, sing }
+import ../sound/speaker { Speaker }
+
+with test_tabs, Speaker = Silence {}
+
+test "the right tricks fit every reply only once they're in the right order" {
+  // This jackalope does Howl and then Gallop.
+  tab = open_tab("/?canyon=6")
+  sing(tab, "2 5")
+  sing(tab, "2 5-")
+  tab.click("Suspect Gallop")
+  expect tab.texts(css(".fit")) == ["Fits 1 of 2 replies"]
+  expect tab.name_of(css(".mismatch svg")) == "Hunch: re, sol"
+  tab.click("Suspect Howl")
+  expect tab.texts(css(".fit")) == ["Fits 0 of 2 replies"]
+  expect tab.name_of(css("li:last-child .mismatch svg")) == "Hunch: re, long sol"
+
+  tab.press_in("Move Howl", "space")
+  tab.press("left")
+  tab.press("space")
+  expect tab.texts(css(".hunch .name")) == ["Howl", "Gallop"]
+  expect tab.texts(css(".fit")) == ["Fits 2 of 2 replies"] and tab.count(css(".mismatch")) == 0
+}
+
+test "a hunch holds three tricks, ruling one out makes room, and both outlast a reload" {
+  tab = open_tab("/")
+  for name in ["Howl", "Uphill", "Hiccup"] { tab.click("Suspect {name}") }
+  expect tab.is_disabled("Suspect Gallop")
+  tab.click("Rule out Uphill")
+  tab.click("Suspect Gallop")
+  tab.click("Drop Howl")
+  tab.reload()
+  expect tab.texts(css(".hunch .name")) == ["Hiccup", "Gallop"]
+  expect tab.texts(css(".ruled-out h3")) == ["Uphill"]
+}
