@@ -60,7 +60,7 @@ action conduct(cues: List<Cue>) {
 pub fn hum(note: Note) { play(score.solo(:cowhand, [note])) }
 
 fn play(cues: [Cue]) {
-  if not @is_muted { Speaker.play(cues) }
+  if not @is_muted and not cues.is_empty() { Speaker.play(cues) }
 }
 
 pub fn toggle_mute() {

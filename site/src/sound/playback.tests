@@ -10,6 +10,12 @@ fn last_played() -> List<Text> {
   })
 }
 
+test "the speaker is left alone until the player does something, as a browser requires" {
+  tab = open_tab("/")
+  wait(1s)
+  expect tab.is_visible("Your call") and Speaker.play.calls.is_empty()
+}
+
 test "a note sounds as it's added, moved or held" {
   tab = open_tab("/")
   tab.click("Add la")
