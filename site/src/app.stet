@@ -1,3 +1,4 @@
+import widgets/dialog { ConfirmDialog }
 import widgets/toasts { ToastList }
 import widgets/tooltips { Tooltips }
 import ./game
@@ -20,6 +21,7 @@ view Page() {
       <div class="clues"><Hunch/><Journal/></div>
       <FieldGuide/>
     </div>
+    <ConfirmDialog/>
     <Tooltips/>
     <ToastList/>
   </main>

@@ -92,6 +92,8 @@ pub fn leave_verdict() {
   play_question()
 }
 
+pub fn take_hint() { change(it => it.hunt.take_hint()) }
+
 pub fn toggle_suspicion(trick: Trick) { change(it => it.notebook.toggle_suspicion(trick)) }
 
 pub fn toggle_ruling_out(trick: Trick) { change(it => it.notebook.toggle_ruling_out(trick)) }

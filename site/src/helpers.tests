@@ -1,7 +1,9 @@
 // Steps and readings that the page tests share.
 import test_tabs { BrowserTab, css }
+import ./chain { reply }
 import ./sound/score { Cue }
 import ./sound/speaker { Speaker }
+import ./tricks { Trick }
 import ./tune { Note, Tune, notes, step_name }
 
 // With this speaker, a test doesn't need a real browser.
@@ -45,4 +47,11 @@ pub fn final_call(tab: BrowserTab) -> Tune {
 pub fn predict(tab: BrowserTab, tune: [Note]) {
   tap_in(tab, tune)
   tab.click("Predict")
+}
+
+pub fn coax_out(tab: BrowserTab, tricks: [Trick]) {
+  for button in ["Coax it out", "Next call", "Next call"] {
+    tab.click(button)
+    predict(tab, reply(tricks, final_call(tab)))
+  }
 }

@@ -2,6 +2,7 @@
 import json { Json }
 import ./chain { Chain, reply }
 import ./finals { are_fair, final_count }
+import ./tricks { Trick }
 import ./tune { Note, Tune, longest_call }
 
 pub type Stage = calling | coaxing | won
@@ -16,6 +17,7 @@ pub type Hunt {
   // These are the final calls of the round in progress, and the predictions made in it so far.
   final_calls: List<Tune> = [],
   guesses: List<Tune> = [],
+  hint_count: Size = 0,
 }
   // The final calls are untried, and together they trigger every trick.
   claim @final_calls.is_empty() or are_fair(@final_calls, @secret, calls_in(@journal))
@@ -48,6 +50,15 @@ pub fn Hunt.entries(self) -> List<Entry> {
 
 pub fn Hunt.is_miss(self, entry: Entry) -> Bool {
   entry.guess is some(guess) and guess != reply(@secret, entry.call)
+}
+
+// The tricks that have been given away, from the start of the chain.
+pub fn Hunt.hints(self) -> List<Trick> { @secret.first_items(@hint_count).list() }
+
+pub fn Hunt.take_hint(edit self) {
+  claim @secret == old @secret
+
+  if @stage() != :won and @hint_count < @secret.size { @hint_count += 1 }
 }
 
 // A call that has been sung before isn't written down again, so hearing it twice costs nothing.

@@ -6,13 +6,15 @@ import ../guide
 import ../sound/playback
 import ../tricks { Trick }
 import ./chart { Chart }
+import ./hints { HintButton, Hints }
 
 pub view FieldGuide() {
   <section class="panel field-guide" aria-label="Field guide">
     <header>
       <h2>"Field guide"</h2>
-      <p class="aside">"Every trick ever heard"</p>
+      <HintButton/>
     </header>
+    <Hints/>
     <ul>
       for trick in Trick.all { <TrickRow trick={trick}/> }
     </ul>

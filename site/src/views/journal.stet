@@ -6,6 +6,7 @@ import ../game
 import ../hunt { Entry }
 import ../sound/playback
 import ../sound/score { Voice }
+import ../stars
 import ../tune { notes }
 import ./chart { Chart }
 import ./hunch { Mismatch }
@@ -13,7 +14,12 @@ import ./suspects { Suspects }
 
 pub view Journal() {
   <section class="panel journal" aria-label="Journal" tabindex="-1">
-    <header><h2>"Journal"</h2></header>
+    <header>
+      <h2>"Journal"</h2>
+      <p class="aside" data-tip="Sing all you like. Staying within par earns a star.">
+        "{stars.calls_used(game.current).with_noun("call", "calls")} · par {stars.par(game.current)}"
+      </p>
+    </header>
     if game.entries.is_empty() {
       <Welcome/>
     } else {

@@ -1,12 +1,15 @@
 // The end of a hunt, which shows the secret at work on the last call, one trick at a time.
+import icons { Icon }
 import ../chain { reply }
 import ../game
 import ../guide
+import ../stars { Star }
 import ./chart { Chart }
 
 pub view Victory() {
   <section class="panel victory" aria-label="You won">
     <h2 tabindex="-1" autofocus>"You coaxed it out!"</h2>
+    <Stars/>
     <Secret/>
   </section>
 }
@@ -27,4 +30,21 @@ view Secret() {
       </li>
     }
   </ol>
+}
+
+view Stars() {
+  <ul class="stars">
+    for star in Star.all {
+      is_earned = stars.is_earned(star, game.current)
+      <li class.earned={is_earned}>
+        <Icon name={icons.star}/>
+        if not is_earned { <span class="sr-only">"Not earned: "</span> }
+        match star {
+          :coaxed => "Three in a row"
+          :thrifty => "{stars.par(game.current)} calls or fewer"
+          :sure_footed => "No miss or hint"
+        }
+      </li>
+    }
+  </ul>
 }

@@ -1,0 +1,49 @@
+import test_tabs { css, open_tab }
+import ../helpers { Silence, coax_out, predict, sing }
+import ../sound/speaker { Speaker }
+import ../tune { notes }
+
+with test_tabs, Speaker = Silence {}
+
+test "a clean hunt at par earns three stars, and a repeated call isn't counted" {
+  tab = open_tab("/")
+  for call in ["1", "2", "3", "1"] { sing(tab, call) }
+  expect tab.is_visible("3 calls · par 3")
+  coax_out(tab, [:backtrack])
+  expect tab.texts(css(".earned")) == ["Three in a row", "3 calls or fewer", "No miss or hint"]
+}
+
+test "a call over par costs its star" {
+  tab = open_tab("/")
+  for call in ["1", "2", "3", "4"] { sing(tab, call) }
+  coax_out(tab, [:backtrack])
+  expect tab.texts(css(".earned")) == ["Three in a row", "No miss or hint"]
+}
+
+test "a miss costs its star" {
+  tab = open_tab("/")
+  sing(tab, "1")
+  tab.click("Coax it out")
+  predict(tab, notes("1"))
+  tab.click("Keep listening")
+  coax_out(tab, [:backtrack])
+  expect tab.texts(css(".earned")) == ["Three in a row", "3 calls or fewer"]
+}
+
+test "hints name the tricks in order, only after a yes, and cost their star" {
+  tab = open_tab("/?canyon=6")
+  tab.click("Get a hint")
+  tab.press("escape")
+  expect tab.count(css(".hint")) == 0
+  tab.click("Get a hint")
+  tab.click("Ask her")
+  expect tab.texts(css(".hint")) == ["The old-timer says: “This one starts with Howl.”"]
+  tab.click("Get a hint")
+  tab.click("Ask her")
+  expect tab.has_text(css(".hint"), "Howl. Then comes Gallop.") and not tab.is_visible("Get a hint")
+
+  sing(tab, "1")
+  coax_out(tab, [:howl, :gallop])
+  expect tab.texts(css(".earned")) == ["Three in a row", "5 calls or fewer"]
+  expect tab.texts(css(".victory h3")) == ["1. Howl", "2. Gallop"]
+}
