@@ -1,6 +1,7 @@
 // Every canyon has a number, which settles its name, its sky and its jackalope. The first nine are
 // the trail, and the rest are the open range.
 import random
+import time
 import ./chain { Chain, most_tricks }
 import ./lineup
 
@@ -47,4 +48,8 @@ pub fn wild_number(trick_count: Int, luck: u16) -> Number {
   require 1 <= trick_count <= most_tricks
 
   (Int(luck) + trail.size) * most_tricks + trick_count - 1
+}
+
+pub fn daily_number(date: time.Date) -> Number {
+  Int(date.year) * 10_000 + Int(date.month) * 100 + date.day
 }

@@ -2,6 +2,7 @@
 import router
 import storage
 import extra/sortable
+import widgets/dialog
 import widgets/toasts
 import ./canyon { Number }
 import ./chain { reply }
@@ -38,6 +39,37 @@ task arrive {
 fn number_in_address() -> Number? {
   written = try router.query("canyon")
   Number.of(try written.to_int())
+}
+
+pub fn ride_to(number: Number) { router.push("?canyon={number}") }
+
+pub fn ride_anywhere(trick_count: Int) {
+  ride_to(canyon.wild_number(trick_count, u16(Random.below(30_000))))
+}
+
+pub fn ride_on() {
+  if @here.number < canyon.trail.size {
+    ride_to(@here.number + 1)
+  } else {
+    ride_anywhere(@here.secret.size)
+  }
+}
+
+pub action ask_to_start_over() {
+  skip if running
+
+  number = @here.number
+  detail = "This erases your journal, your hunch and any stars for {@here.name}."
+  if await dialog.confirm(
+    "Start over?",
+    detail: detail,
+    accept: "Start over",
+    is_destructive: true,
+  ) {
+    @saved.change(it => it.visits.retain((visited, _) => visited != number))
+    @verdict = none
+    playback.stop()
+  }
 }
 
 // This changes the newest save, which another tab may have written.

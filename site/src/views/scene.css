@@ -1,27 +1,3 @@
-.sky-dusk {
-  --sky: #35205a, #a8436c 45%, #ffa257 80%;
-  --far: #d5655a; --middle: #933a50; --near: #56233f;
-  --sun: #ffe2a0; --sun-level: 258px; --starlight: 0.35;
-}
-
-.sky-night {
-  --sky: #0c1033, #232c66 50%, #5560a0 85%;
-  --far: #434684; --middle: #33306a; --near: #2c2048;
-  --sun: #e9edff; --sun-level: 236px; --starlight: 0.9;
-}
-
-.sky-dawn {
-  --sky: #394b86, #b77fa3 48%, #ffd3a1 80%;
-  --far: #d9948e; --middle: #a25f75; --near: #5e3350;
-  --sun: #fff6d6; --sun-level: 276px; --starlight: 0.15;
-}
-
-.sky-noon {
-  --sky: #17578c, #4fa3c4 50%, #d9ecd9 82%;
-  --far: #e6a778; --middle: #c05f3a; --near: #763329;
-  --sun: #fffbe3; --sun-level: 40px; --starlight: 0;
-}
-
 .scene {
   position: relative;
   height: clamp(17rem, 39vh, 23rem);

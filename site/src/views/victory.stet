@@ -1,5 +1,6 @@
 // The end of a hunt, which shows the secret at work on the last call, one trick at a time.
 import icons { Icon }
+import widgets/toasts
 import ../chain { reply }
 import ../game
 import ../guide
@@ -11,7 +12,27 @@ pub view Victory() {
     <h2 tabindex="-1" autofocus>"You coaxed it out!"</h2>
     <Stars/>
     <Secret/>
+    <div class="row">
+      <button class="primary" on.click={game.ride_on()}>
+        "Ride on"<Icon name={icons.arrow_right}/>
+      </button>
+      <button class="ghost end" on.click={await copy_dare()}>
+        <Icon name={icons.link}/>"Dare a friend"
+      </button>
+    </div>
   </section>
+}
+
+fn copy_dare() {
+  address = Window.address()
+  link = "{address.cut('#').0.cut('?').0}?canyon={game.here.number}"
+  calls = stars.calls_used(game.current).with_noun("call", "calls")
+  dare = "I coaxed the jackalope out of {game.here.name} with {calls}. Can you? {link}"
+  if await Clipboard.write(dare) {
+    toasts.show("Copied a link to this canyon.", kind: :success)
+  } else {
+    toasts.show("Send them this link: {link}", duration: 0s)
+  }
 }
 
 view Secret() {

@@ -1,0 +1,78 @@
+// The dialog for choosing a canyon.
+import icons { Icon }
+import locale
+import widgets/dialog { Dialog }
+import ../canyon { Canyon, Number }
+import ../chain { most_tricks }
+import ../game
+import ../stars
+
+pub view TrailMap(on.close) {
+  var today = locale.local_date(Clock.now())
+
+  fn ride_to(number: Number) {
+    game.ride_to(number)
+    on.close()
+  }
+
+  fn ride_anywhere(trick_count: Int) {
+    game.ride_anywhere(trick_count)
+    on.close()
+  }
+
+  <Dialog class="map" aria-label="Canyons" on.close={on.close()}>
+    <header>
+      <h2>"The trail"</h2>
+      <button class="ghost icon" aria-label="Close" on.click={on.close()}>
+        <Icon name={icons.x}/>
+      </button>
+    </header>
+    <div class="stops">
+      for place in canyon.trail { <Stop place={place} on.choose={ride_to(place.number)}/> }
+    </div>
+    <div>
+      <h2>"The open range"</h2>
+      <p class="aside">"Ride out to a random canyon, or to the one that everybody gets today."</p>
+    </div>
+    <div class="row">
+      for count in 1..=most_tricks {
+        <button on.click={ride_anywhere(count)}>
+          <Icon name={icons.dices}/>{count.with_noun("trick", "tricks")}
+        </button>
+      }
+      if @today is some(date) {
+        <button on.click={ride_to(canyon.daily_number(date))}>
+          <Icon name={icons.sunrise}/>"Today’s canyon"
+        </button>
+      }
+    </div>
+    if game.progress.visits.has(game.here.number) {
+      <button
+        class="link"
+        on.click={
+          game.ask_to_start_over()
+          on.close()
+        }
+      >
+        "Start {game.here.name} over"
+      </button>
+    }
+  </Dialog>
+}
+
+view Stop(place: Canyon, on.choose) {
+  live hunt = game.progress.visit(place).hunt
+  live earned = stars.count(@hunt)
+
+  <button
+    class="plain stop sky-{place.sky.name}"
+    aria-current={place.number == game.here.number}
+    on.click={on.choose()}
+  >
+    <b>{place.name}</b>
+    <small>{@hunt.secret.size.with_noun("trick", "tricks")}</small>
+    <span role="img" aria-label="{@earned} of 3 stars">
+      "{"★".repeat(@earned)}{"☆".repeat(3 - @earned)}"
+    </span>
+  </button>
+}

@@ -1,0 +1,78 @@
+import test_tabs { BrowserTab, css, open_tab, wait }
+import ../helpers { Silence, coax_out, journal_size, predict, sing }
+import ../sound/speaker { Speaker }
+import ../tune { notes }
+
+with test_tabs, Speaker = Silence {}
+
+fn choose(tab: BrowserTab, target: Str) {
+  tab.click("Canyons")
+  tab.click(target)
+}
+
+test "a win leads on to the next canyon, and its stars show on the map" {
+  tab = open_tab("/")
+  for call in ["1", "2", "3", "4"] { sing(tab, call) }
+  coax_out(tab, [:backtrack])
+  tab.click("Ride on")
+  expect tab.is_visible("Sagebrush Draw · 1 secret trick") and journal_size(tab) == 0
+  tab.click("Canyons")
+  expect tab.texts(css(".stop span"))[..2] == ["★★☆", "☆☆☆"]
+  expect tab.texts(css(".stop[aria-current=true] b")) == ["Sagebrush Draw"]
+}
+
+test "the end of the trail leads to the open range" {
+  tab = open_tab("/?canyon=9")
+  sing(tab, "1")
+  coax_out(tab, [:stepping_stone, :horse_trade, :heavy_load])
+  tab.click("Dare a friend")
+  dare = tab.copied() else panic("something was copied")
+  expect dare.contains("Old Antler Gorge with 1 call.") and dare.ends_with("/?canyon=9")
+  tab.click("Ride on")
+  expect tab.has_text(css("hgroup"), "3 secret tricks") and journal_size(tab) == 0
+}
+
+test "leaving takes no song or verdict along, and Back returns to the hunt" {
+  tab = open_tab("/")
+  sing(tab, "1 2")
+  tab.click("Coax it out")
+  predict(tab, notes("1"))
+  expect tab.is_visible("You spooked it") and tab.count(css(".song svg")) == 2
+  choose(tab, css(".stop:nth-child(4)"))
+  expect tab.is_visible("Twin Buttes · 2 secret tricks")
+  expect not tab.is_visible("You spooked it") and tab.count(css(".song svg")) == 0
+  sing(tab, "3")
+  tab.back()
+  expect tab.is_visible("Echo Gulch · 1 secret trick") and journal_size(tab) == 2
+}
+
+test "a random canyon has the tricks that were asked for" {
+  tab = open_tab("/")
+  choose(tab, "2 tricks")
+  expect tab.has_text(css("hgroup"), "2 secret tricks")
+}
+
+test "today's canyon is the same for everybody, and another one tomorrow" {
+  (mine, theirs) = (open_tab("/"), open_tab("/", browser: "phone"))
+  choose(mine, "Today’s canyon")
+  choose(theirs, "Today’s canyon")
+  expect mine.address() == theirs.address()
+  wait(24h)
+  choose(mine, "Today’s canyon")
+  expect mine.address() != theirs.address()
+}
+
+test "starting over asks first, and clears only this canyon" {
+  tab = open_tab("/?canyon=2")
+  sing(tab, "1")
+  tab.visit("/?canyon=1")
+  sing(tab, "1")
+  choose(tab, "Start Echo Gulch over")
+  tab.press("escape")
+  expect journal_size(tab) == 1
+  choose(tab, "Start Echo Gulch over")
+  tab.click("Start over")
+  expect journal_size(tab) == 0
+  tab.visit("/?canyon=2")
+  expect journal_size(tab) == 1
+}
