@@ -27,7 +27,8 @@ test "the end of the trail leads to the open range" {
   coax_out(tab, [:stepping_stone, :horse_trade, :heavy_load])
   tab.click("Dare a friend")
   dare = tab.copied() else panic("something was copied")
-  expect dare.contains("Old Antler Gorge with 1 call.") and dare.ends_with("/?canyon=9")
+  expect dare.contains("Old Antler Gorge with 1 call. Can you? http")
+    and dare.ends_with("/?canyon=9")
   tab.click("Ride on")
   expect tab.has_text(css("hgroup"), "3 secret tricks") and journal_size(tab) == 0
 }

@@ -1,4 +1,5 @@
 // The end of a hunt, which shows the secret at work on the last call, one trick at a time.
+import browser
 import icons { Icon }
 import widgets/toasts
 import ../chain { reply }
@@ -24,8 +25,7 @@ pub view Victory() {
 }
 
 fn copy_dare() {
-  address = Window.address()
-  link = "{address.cut('#').0.cut('?').0}?canyon={game.here.number}"
+  link = "{window.location.origin}{window.location.pathname}?canyon={game.here.number}"
   calls = stars.calls_used(game.current).with_noun("call", "calls")
   dare = "I coaxed the jackalope out of {game.here.name} with {calls}. Can you? {link}"
   if await Clipboard.write(dare) {
