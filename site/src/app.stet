@@ -2,6 +2,7 @@ import widgets/dialog { ConfirmDialog }
 import widgets/toasts { ToastList }
 import widgets/tooltips { Tooltips }
 import ./game
+import ./keys
 import ./sound/speaker { Speaker, WebAudio }
 import ./views/calling { Calling }
 import ./views/coaxing { Outcome, Question }
@@ -14,7 +15,7 @@ import ./views/victory { Victory }
 with Speaker = WebAudio {}
 
 view Page() {
-  <main class="light">
+  <main class="light" on.keydown={keys.press(event)}>
     <Scene/>
     <div class="camp">
       <div class="turn" tabindex="-1"><Turn/></div>

@@ -8,6 +8,7 @@ import ./tune { Note, Step, Tune, longest_call }
 var call: Tune = []
 var guess: Tune = []
 
+pub live is_open = game.verdict is none and game.current.stage() != :won
 live is_guess = game.question is not none
 pub live notes = if @is_guess { @guess } else { @call }
 pub live room = if @is_guess { longest_guess } else { longest_call }

@@ -1,10 +1,12 @@
 // The buttons in the top corner of the sky.
 import icons { Icon }
 import ../sound/playback
+import ./help { Help }
 import ./trail_map { TrailMap }
 
 pub view Toolbar() {
   var shows_map = false
+  var shows_help = false
 
   <nav aria-label="Game">
     <button aria-label="Canyons" on.click={@shows_map = true}>
@@ -19,6 +21,15 @@ pub view Toolbar() {
     >
       <Icon name={if playback.is_muted { icons.volume_x } else { icons.volume_2 }}/>
     </button>
+    <button
+      class="icon"
+      aria-label="How to play"
+      data-tip="How to play"
+      on.click={@shows_help = true}
+    >
+      <Icon name={icons.circle_question_mark}/>
+    </button>
   </nav>
+  if @shows_help { <Help on.close={@shows_help = false}/> }
   if @shows_map { <TrailMap on.close={@shows_map = false}/> }
 }

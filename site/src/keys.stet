@@ -1,0 +1,49 @@
+// The keyboard's shortcuts.
+import widgets/shortcuts { Command, Listener }
+import ./draft
+import ./game
+import ./sound/playback
+import ./tune { Step, scale_size, step_name }
+
+pub type Shortcut = add(Step) | hold | erase | send | replay | mute
+
+pub live commands = List.filled_by(scale_size, at => note_command(at + 1)) + [
+  Command { id: Shortcut.hold, label: "Hold the last note", keys: "h" },
+  Command { id: Shortcut.erase, label: "Remove the last note", keys: "backspace" },
+  Command { id: Shortcut.send, label: "Sing or predict", keys: "enter" },
+  Command { id: Shortcut.replay, label: "Hear it again", keys: "r" },
+  Command { id: Shortcut.mute, label: "Sound on or off", keys: "m" },
+]
+
+var listener = Listener()
+
+fn note_command(step: Step) -> Command<Shortcut> {
+  Command { id: :add(step), label: "Add {step_name(step)}", keys: "{step}" }
+}
+
+pub fn press(event: KeyEvent) {
+  // A button that has the focus keeps its Enter.
+  if event.key == "Enter" and not event.target_is_self { return }
+  shortcut = @listener.press(event, @commands) else return
+  last = draft.notes.size - 1
+  match shortcut {
+    :mute => playback.toggle_mute()
+    :replay => replay()
+    _ if not draft.is_open => {}
+    :add(step) => draft.add(step)
+    :hold => if last >= 0 { draft.change(last, draft.notes[last].with_other_length()) }
+    :erase => if last >= 0 { draft.remove(last) }
+    :send => draft.send()
+  }
+
+  // With the focus on the grid, Enter sends the tune, whichever button was clicked last.
+  if draft.is_open and shortcut is :add(_) | :hold | :erase { Window.focus("composer") }
+}
+
+fn replay() {
+  if draft.is_open and game.question is not none {
+    game.play_question()
+  } else if game.entries.last() is some(entry) {
+    game.replay(entry.call)
+  }
+}

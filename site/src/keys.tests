@@ -1,0 +1,51 @@
+import test_tabs { css, open_tab }
+import ./helpers { Silence, final_call, journal_size, newest_reply }
+import ./sound/speaker { Speaker }
+
+with test_tabs, Speaker = Silence {}
+
+test "a call can be typed, mended, sung and heard again" {
+  tab = open_tab("/")
+  for key in ["h", "backspace", "enter", "r", "1", "8", "7", "h", "3", "backspace", "enter"] {
+    tab.press(key)
+  }
+
+  expect journal_size(tab) == 1 and newest_reply(tab) == "Reply: long ti, do"
+  plays = Speaker.play.calls.size
+  for key in ["r", "m", "r"] { tab.press(key) }
+  expect Speaker.play.calls.size == plays + 1
+}
+
+test "Enter presses the button that has the focus, until a note is typed" {
+  tab = open_tab("/")
+  tab.press_in("Add fa", "enter")
+  expect tab.is_visible("1 of 6 notes") and journal_size(tab) == 0
+  tab.press("5")
+  tab.press("enter")
+  expect newest_reply(tab) == "Reply: sol, fa"
+}
+
+test "a prediction can be typed, and notes typed over its verdict go nowhere" {
+  tab = open_tab("/")
+  tab.click("Try do, mi, sol")
+  tab.click("Coax it out")
+  for note in final_call(tab).reversed() {
+    tab.press("{note.step}")
+    if note.is_long() { tab.press("h") }
+  }
+
+  tab.press("enter")
+  tab.press("3")
+  expect tab.is_focused("Next call")
+  tab.press("enter")
+  expect tab.is_visible("Final call 2 of 3") and tab.count(css(".column")) == 0
+}
+
+test "the help lists the keys, which rest while it's open" {
+  tab = open_tab("/")
+  tab.click("How to play")
+  expect tab.is_visible("Hold the last note")
+  tab.press("1")
+  tab.press("escape")
+  expect not tab.is_visible("Hold the last note") and tab.is_visible("0 of 6 notes")
+}

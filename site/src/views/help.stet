@@ -1,0 +1,38 @@
+// The dialog that explains the game.
+import icons { Icon }
+import widgets/dialog { Dialog }
+import widgets/shortcuts
+import ../keys
+
+pub view Help(on.close) {
+  <Dialog class="help" aria-label="Help" on.close={on.close()}>
+    <header>
+      <h2>"How to coax a jackalope"</h2>
+      <button class="ghost icon" aria-label="Close" on.click={on.close()}>
+        <Icon name={icons.x}/>
+      </button>
+    </header>
+    <ol>
+      <li>
+        <b>"Sing. "</b>
+        "Tap in up to six notes. A note lasts one beat, or two if you hold it, which makes it long."
+      </li>
+      <li>
+        <b>"Listen. "</b>
+        "The jackalope knows up to three different tricks from the field guide. It always uses them in the same order, each on the tune that the last one made."
+      </li>
+      <li>
+        <b>"Think. "</b>
+        "Some tricks sleep until they meet a leap, a skip, a repeat or a long note. Try a single note, and then change one thing at a time."
+      </li>
+      <li>
+        <b>"Coax. "</b>
+        "Predict its replies to three calls that you haven’t tried. Between them, they wake every trick it knows. Miss one, and you start a new three."
+      </li>
+    </ol>
+    <div class="wide-only">
+      <h3>"Keys"</h3>
+      <shortcuts.Sheet commands={keys.commands}/>
+    </div>
+  </Dialog>
+}
