@@ -115,8 +115,9 @@ pub fn predict(guess: Tune) {
   call: Tune = @question else return
   answer = reply(@current.secret, call)
   change(it => it.hunt.predict(guess))
-  playback.answer(call, answer)
-  if @current.stage() != :won { @verdict = Verdict { call, guess, answer } }
+  has_won = @current.stage() == :won
+  playback.answer(call, answer, has_encore: has_won)
+  if not has_won { @verdict = Verdict { call, guess, answer } }
 }
 
 pub fn leave_verdict() {

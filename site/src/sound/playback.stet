@@ -26,9 +26,9 @@ pub fn perform(call: Tune, reply: Tune) {
 }
 
 // The player has already heard a final call, so only its reply is sung.
-pub fn answer(call: Tune, reply: Tune) {
+pub fn answer(call: Tune, reply: Tune, has_encore: Bool) {
   @duet = Duet { call, reply }
-  conduct(score.solo(:jackalope, reply))
+  conduct(score.solo(:jackalope, reply), has_encore: has_encore)
 }
 
 pub fn stop() { perform([], []) }
@@ -39,15 +39,25 @@ pub fn demonstrate(before: Tune, after: Tune) {
   conduct(score.duet(before, after).map(cue => Cue { ..cue, voice: :cowhand }))
 }
 
-action conduct(cues: List<Cue>) {
+action conduct(cues: List<Cue>, has_encore: Bool = false) {
   restart if running
 
   Speaker.hush()
+  await play_through(cues)
+  if has_encore {
+    await sleep(700ms)
+    @duet = Duet { reply: score.encore_tune }
+    await play_through(score.encore())
+  }
+}
+
+fn play_through(cues: List<Cue>) {
   play(cues)
+  sung = cues.filter(cue => cue.voice != :guitar)
   @sounding = none
-  @still_to_come = cues
+  @still_to_come = sung
   origin = Clock.monotonic()
-  for cue in cues {
+  for cue in sung {
     // Each wait is measured from the start, so that late timers don't add up.
     await sleep(cue.start - (Clock.monotonic() - origin))
     @sounding = @still_to_come.remove(0)

@@ -1,5 +1,5 @@
 import test_tabs { css, open_tab, wait }
-import ../helpers { Silence, journal_size, sing }
+import ../helpers { Silence, coax_out, journal_size, sing }
 
 with test_tabs, Speaker = Silence {}
 
@@ -90,4 +90,14 @@ test "the cowhand sings the guide's examples, so nobody takes one for the jackal
   ]
   wait(1600ms)
   expect tab.count(css(".lit")) == 0 and tab.count(css(".unsung")) == 0
+}
+
+test "a win is followed by the jackalope's own song, with a guitar" {
+  tab = open_tab("/")
+  sing(tab, "1")
+  coax_out(tab, [:backtrack])
+  expect last_played().size == 4
+  wait(3s)
+  expect last_played().count(cue => cue.starts_with("jackalope")) == 13
+  expect last_played().has("guitar 175 Hz at 1200 for 1200")
 }

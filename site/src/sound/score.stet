@@ -1,6 +1,6 @@
 // Turns tunes into cues, which say who sounds each pitch and when. The speaker and the lights in
 // the picture both follow the same cues.
-import ../tune { Note, Step }
+import ../tune { Note, Step, notes }
 
 const beat = 300ms
 
@@ -10,7 +10,11 @@ const crossing = 600ms
 const middle_c = 261.63
 const major_scale: List<Int> = [0, 2, 4, 5, 7, 9, 11]
 
-pub type Voice = cowhand | jackalope
+// The jackalope's own song has four beats to each of these chords, which are C, F, G and C.
+pub const encore_tune = notes("1 5 3 5 1 6 4 6 2 7 5 2 1-")
+const encore_chords = [notes("1 3 5"), notes("4 6 1"), notes("5 7 2"), notes("1 3 5")]
+
+pub type Voice = cowhand | jackalope | guitar
 
 // `place` is the note's position in its tune.
 pub data Cue { voice: Voice, place: Int, hertz: F64, start: Duration, length: Duration }
@@ -32,4 +36,23 @@ pub fn solo(voice: Voice, tune: [Note], start: Duration = 0s) -> List<Cue> {
 // Both sing in one octave, so that the player can compare their pitches by ear.
 pub fn duet(call: [Note], reply: [Note]) -> List<Cue> {
   solo(:cowhand, call) + solo(:jackalope, reply, start: length_of(call) + crossing)
+}
+
+pub fn encore() -> List<Cue> {
+  var cues = solo(:jackalope, encore_tune)
+  for at in 0..encore_tune.sum(note => Int(note.beats)) by 2 {
+    cues.append(strum(encore_chords[at / 4], beat * at))
+  }
+
+  cues
+}
+
+fn strum(chord: [Note], start: Duration) -> List<Cue> {
+  List.filled_by(chord.size, place => Cue {
+    voice: :guitar,
+    place,
+    hertz: hertz_of(chord[place].step) / 2.0,
+    start: start + 25ms * place,
+    length: beat * 4,
+  })
 }

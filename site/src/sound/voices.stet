@@ -17,6 +17,7 @@ pub fn sound(cues: [Cue], origin: F64, output: AudioNode) {
     start = origin + seconds(cue.start)
     match cue.voice {
       :cowhand => croon(cue, start, output)
+      :guitar => pluck(cue, start, output)
       :jackalope => {
         last_hertz = if cue.place > 0 { cues[at - 1].hertz } else { cue.hertz * 0.8 }
         yodel(cue, last_hertz, start, output)
@@ -34,6 +35,21 @@ fn croon(cue: Cue, start: F64, output: AudioNode) {
   shape(throat, :ah, 0.3, breath(start, end, panned(-0.45, output)))
   throat.start(start)
   throat.stop(end)
+}
+
+// A string starts bright, and dulls as it fades.
+fn pluck(cue: Cue, start: F64, output: AudioNode) {
+  end = start + seconds(cue.length)
+  string = OscillatorNode(output.context, type: :sawtooth, frequency: cue.hertz)
+  tone = BiquadFilterNode(output.context, type: :lowpass)
+  tone.frequency.set_value_at_time(3000, start)
+  tone.frequency.exponential_ramp_to_value_at_time(400, start + 0.4)
+  volume = GainNode(output.context, gain: 0)
+  volume.gain.set_value_at_time(0.16, start)
+  volume.gain.exponential_ramp_to_value_at_time(0.001, end)
+  string.connect(tone).connect(volume).connect(panned(-0.45, output))
+  string.start(start)
+  string.stop(end)
 }
 
 // A yodel flips between a brassy chest voice and a pure head voice, and cracks on the way.
