@@ -20,6 +20,8 @@ html, body, main { background: var(--ground) }
 main { min-height: 100dvh; outline: none }
 h2, h3 { margin: 0; font-family: var(--font-heading) }
 p { margin: 0 }
+button:where(:not(.primary, .danger, .plain, .link, .ghost), .ghost:hover:enabled) { background-color: var(--paper-shade) }
+button:where(:not(.primary, .danger, .plain, .link, .ghost):hover:enabled) { background-color: var(--pencil) }
 
 /* Each step of the scale has its color, wherever a note is drawn. */
 .step-1 { --note: #ff8a75 }
@@ -86,13 +88,25 @@ dialog > header { display: flex; align-items: center; justify-content: space-bet
   padding: 0 1rem 2rem;
 }
 
-.clues { display: grid; grid-template-columns: minmax(0, 1fr); gap: inherit }
+.clues { display: flex; flex-direction: column; gap: inherit }
 
-@media (max-width: 1080px) {
-  .camp { grid-template-columns: repeat(2, minmax(0, 1fr)) }
+/* The call and the clues stay in sight while the player scrolls through the field guide. */
+@media (width > 1120px) {
+  .turn, .clues { position: sticky; top: 1rem }
+  .clues { max-height: calc(100dvh - 2rem) }
 }
 
-@media (max-width: 720px) {
-  .camp { grid-template-columns: minmax(0, 1fr); gap: 0.6rem; padding-inline: 0.5rem }
+@media (760px < width <= 1120px) {
+  .camp { grid-template: auto 1fr / repeat(2, minmax(0, 1fr)) }
+  .clues { position: sticky; top: 1rem; grid-row: span 2; max-height: calc(100dvh - 2rem) }
+}
+
+/* On a phone, the reply comes right under the call, and the hunch rides along above the guide. */
+@media (width <= 760px) {
+  .camp { display: flex; flex-direction: column; align-items: stretch; gap: 0.6rem; padding-inline: 0.5rem }
+  .clues { display: contents }
   .panel { padding: 0.75rem }
+  .journal { max-height: 28rem }
+  .hunch { position: sticky; z-index: 2; top: 0; order: 1 }
+  .field-guide { order: 2 }
 }

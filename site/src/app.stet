@@ -19,7 +19,10 @@ view Page() {
     <Scene/>
     <div class="camp">
       <div class="turn" tabindex="-1"><Turn/></div>
-      <div class="clues"><Hunch/><Journal/></div>
+      <div class="clues">
+        if not game.entries.is_empty() or not game.notebook.hunch.is_empty() { <Hunch/> }
+        <Journal/>
+      </div>
       <FieldGuide/>
     </div>
     <ConfirmDialog/>

@@ -29,6 +29,7 @@ pub view Chart(tune: List<Note>, label: Str, lit: Int? = none, to_come: Int = 0)
     class="chart"
     viewBox="0 0 {@width} {chart_height}"
     style.width="{F64(@width) / units_in_an_em}em"
+    style.--beats={@width / beat_width}
     role="img"
     aria-label="{label}: {spoken(tune)}"
   >

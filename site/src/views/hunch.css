@@ -8,17 +8,16 @@
 .hunch :global(li) {
   display: flex;
   align-items: center;
-  gap: 0.1rem;
+  gap: 0;
   margin: 0;
-  padding: 0 0.35rem 0 0;
+  padding: 0 0.1rem;
   border: 1px solid #d9a53f;
   border-radius: 8px;
   background: var(--gold);
 }
 
 .name { font-size: 0.82rem; font-weight: 600 }
-.hunch button { display: grid; place-content: center; width: 1.25rem; height: 1.75rem; min-height: 0 }
+.hunch :global(button) { display: grid; place-content: center; width: 1.2rem; min-width: 0; height: 2.1rem; min-height: 0; padding: 0; background-color: transparent }
 
-.mismatch { display: flex; align-items: center; gap: 0.75rem; margin-top: 0.4rem; padding: 0.25rem 0.6rem; border-radius: 8px; background: #fbe3cd; font-size: 0.85rem }
+.mismatch { display: flex; flex-wrap: wrap; align-items: center; gap: 0.2rem 0.75rem; margin-top: 0.4rem; padding: 0.25rem 0.6rem; border-radius: 8px; background: #fbe3cd; font-size: 0.85rem }
 .mismatch p { color: #96301a; font-size: 0.8rem }
-.mismatch :global(svg) { flex-shrink: 1; min-width: 0 }

@@ -7,12 +7,18 @@ import ../hunt { Entry }
 import ../sound/playback
 import ../sound/score { Voice }
 import ../stars
-import ../tune { notes }
+import ../tune { notes, spoken }
 import ./chart { Chart }
 import ./hunch { Mismatch }
 import ./suspects { Suspects }
 
 pub view Journal() {
+  task show_newest {
+    restart on game.entries.size
+
+    Window.scroll("entries", 0, 0)
+  }
+
   <section class="panel journal" aria-label="Journal" tabindex="-1">
     <header>
       <h2>"Journal"</h2>
@@ -24,12 +30,15 @@ pub view Journal() {
       <Welcome/>
     } else {
       <Suspects/>
-      <ol>
+      <ol id="entries">
         for at, entry in reverse game.entries key at {
           <Exchange entry={entry} number={at + 1}/>
         }
       </ol>
     }
+    <p class="sr-only" role="status">
+      if not playback.duet.reply.is_empty() { "It yodels {spoken(playback.duet.reply)}." }
+    </p>
   </section>
 }
 

@@ -16,13 +16,15 @@ hgroup p { margin: 0; color: #ffe7b5; font-weight: 600; text-shadow: 0 1px #0005
 .rims { position: absolute; inset: 0; display: flex; align-items: end; justify-content: space-between; max-width: 88rem; margin: 0 auto }
 .rim { display: flex; width: min(19.5rem, 26vw) }
 
+.invitation { position: absolute; inset: 5.25rem 1.5rem auto; font: italic 1.05rem/1.4 var(--font-heading); text-align: center; text-wrap: balance; text-shadow: 0 1px 3px #000a }
+
 .songs { position: absolute; inset: 5rem 25% auto 21%; display: flex; align-items: center; justify-content: space-between; gap: 1rem; font-size: 1.6rem }
 .song { min-width: 0; padding: 0.4em 0.6em; border-radius: 0.8em; background: #2a1626a6; opacity: 0; backdrop-filter: blur(3px) }
 .song.begun { opacity: 1; transition: opacity 0.2s }
 .song.cowhand { border-bottom-left-radius: 0 }
 .song.jackalope { border-bottom-right-radius: 0 }
 
-@media (max-width: 720px) {
+@media (width <= 760px) {
   .scene { height: 18rem }
   header { padding: 0.6rem 0.75rem }
   hgroup p { font-size: 0.8rem }

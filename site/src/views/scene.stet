@@ -9,7 +9,7 @@ import ./jackalope { Hideout }
 import ./scenery { Backdrop, Cowhand }
 
 pub view Scene() {
-  <div class="scene sky-{game.here.sky.name}">
+  <div id="scene" class="scene sky-{game.here.sky.name}">
     <Backdrop/>
     <header>
       <hgroup>
@@ -22,6 +22,9 @@ pub view Scene() {
     </header>
     <div class="rims">
       <div class="rim"><Cowhand is_singing={playback.sounding_place(:cowhand) is not none}/></div>
+      if game.entries.is_empty() {
+        <p class="invitation">"Something’s hiding across the canyon. Sing it a few notes."</p>
+      }
       // The journal has the same tunes, so a screen reader needn't meet them here too.
       <div class="songs" aria-hidden="true">
         <Song voice={:cowhand} tune={playback.duet.call}/>

@@ -1,4 +1,4 @@
-// The still parts of the picture. Their colors depend on the sky, and are set in scene.css.
+// The still parts of the picture. Their colors depend on the sky, and are set in style.css.
 
 pub view Backdrop() {
   <svg

@@ -14,7 +14,7 @@ pub view Suspects() {
     <progress aria-label="How far it’s narrowed down" max="1" value={@narrowed}></progress>
     <p class="aside">
       if @left <= 1 {
-        "Only one jackalope fits these replies. You have all the clues you need."
+        "Only one jackalope fits these replies. Simple calls help show which."
       } else {
         "{@left} of {@total} possible jackalopes fit these replies."
       }

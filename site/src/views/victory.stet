@@ -9,7 +9,7 @@ import ../stars { Star }
 import ./chart { Chart }
 
 pub view Victory() {
-  <section class="panel victory" aria-label="You won">
+  <section class="panel victory" aria-label="You won" on.mount={Window.scroll_into_view("scene")}>
     <h2 tabindex="-1" autofocus>"You coaxed it out!"</h2>
     <Stars/>
     <Secret/>

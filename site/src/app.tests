@@ -1,0 +1,24 @@
+import test_tabs { css, open_tab }
+import ./helpers { Silence, sing }
+
+with test_tabs, Speaker = Silence {}
+
+test "the page fits a phone, a tablet and a laptop, even with a very long reply" {
+  tab = open_tab("/?canyon=9")
+  sing(tab, "1 3 5 7 5 3")
+  tab.click("Suspect Stepping Stone")
+  tab.click("Coax it out")
+  for width in [320, 390, 800, 1200] {
+    tab.resize(width, 800)
+    expect not tab.overflows_horizontally(css("html"))
+    expect not tab.overflows_horizontally(css(".question"))
+  }
+}
+
+test "nothing that's clicked or typed at random breaks the page" {
+  set_time_limit(120s)
+  tab = open_tab("/?canyon=7")
+  sing(tab, "1 2")
+  if each(false, true) { tab.click("Coax it out") }
+  tab.run_random_steps(50)
+}
