@@ -53,7 +53,7 @@ button:where(:not(.primary, .danger, .plain, .link, .ghost):hover:enabled) { bac
 .sky-noon {
   --sky: #17578c, #4fa3c4 50%, #d9ecd9 82%;
   --far: #e6a778; --middle: #c05f3a; --near: #763329;
-  --sun: #fffbe3; --sun-level: 40px; --starlight: 0;
+  --sun: #fffbe3; --sun-level: 225px; --starlight: 0;
 }
 
 .panel {

@@ -50,7 +50,7 @@ fn fade_out() {
 
 // The canyon rings, but has no distinct echo, which would sound like a trick that doubles notes.
 fn canyon_walls(context: AudioContext) -> AudioNode {
-  input = GainNode(context, gain: 0.7)
+  input = GainNode(context, gain: 1.3)
   limiter = DynamicsCompressorNode(context, threshold: -8)
   ring = ConvolverNode(context, buffer: fading_noise(context.sample_rate))
   input.connect(limiter).connect(context.destination)

@@ -44,7 +44,7 @@ pub view Composer() {
       // This does the same as the keys, so it's left to the pointer.
       <div class="open-lanes" style.flex-grow={draft.room - draft.notes.size} aria-hidden="true">
         for step in reverse 1..=scale_size {
-          <div class="lane step-{step}" on.click={draft.add(step)}></div>
+          <div class="lane step-{step}" role="presentation" on.click={draft.add(step)}></div>
         }
         if draft.notes.is_empty() { <p>"Tap high or low to add a note"</p> }
       </div>

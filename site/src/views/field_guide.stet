@@ -12,7 +12,7 @@ pub view FieldGuide() {
   <section class="panel field-guide" aria-label="Field guide">
     <header>
       <h2>"Field guide"</h2>
-      <HintButton/>
+      <HintButton key={game.here.number}/>
     </header>
     <Hints/>
     <ul>

@@ -17,7 +17,7 @@
 }
 
 .name { font-size: 0.82rem; font-weight: 600 }
-.hunch :global(button) { display: grid; place-content: center; width: 1.2rem; min-width: 0; height: 2.1rem; min-height: 0; padding: 0; background-color: transparent }
+.hunch :global(button) { display: grid; place-content: center; width: 20px; min-width: 0; height: 34px; min-height: 0; padding: 8px 4px; background-color: transparent }
 
 .mismatch { display: flex; flex-wrap: wrap; align-items: center; gap: 0.2rem 0.75rem; margin-top: 0.4rem; padding: 0.25rem 0.6rem; border-radius: 8px; background: #fbe3cd; font-size: 0.85rem }
 .mismatch p { color: #96301a; font-size: 0.8rem }

@@ -28,6 +28,6 @@ hgroup p { margin: 0; color: #ffe7b5; font-weight: 600; text-shadow: 0 1px #0005
   .scene { height: 18rem }
   header { padding: 0.6rem 0.75rem }
   hgroup p { font-size: 0.8rem }
-  .songs { inset: 4.2rem 0.75rem auto; gap: 0.5rem; font-size: 1rem }
+  .songs { inset: 4.6rem 0.75rem auto; gap: 0.5rem; font-size: 1rem }
   .rim { width: min(11rem, 44vw) }
 }

@@ -14,7 +14,8 @@ pub view Suspects() {
     <progress aria-label="How far it’s narrowed down" max="1" value={@narrowed}></progress>
     <p class="aside">
       if @left <= 1 {
-        "Only one jackalope fits these replies. Simple calls help show which."
+        "Only one jackalope fits these replies."
+        if game.current.stage() == :calling { " Simple calls help show which." }
       } else {
         "{@left} of {@total} possible jackalopes fit these replies."
       }
