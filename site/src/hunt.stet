@@ -32,6 +32,10 @@ pub fn calls_in(entries: [Entry]) -> List<Tune> { entries.map(entry => entry.cal
 pub fn Hunt.new(secret: Chain) -> Hunt { Hunt { secret } }
 
 pub fn Hunt.stage(self) -> Stage {
+  claim if result == :won {
+    @final_calls.size == 3 and every at in 0..3 { @guesses[at] == reply(@secret, @final_calls[at]) }
+  }
+
   if @guesses.size == final_count { return :won }
   if @final_calls.is_empty() { :calling } else { :coaxing }
 }
@@ -43,6 +47,9 @@ pub fn Hunt.question(self) -> Tune? { @final_calls.get(@guesses.size) }
 
 // Everything that the jackalope has answered, oldest first.
 pub fn Hunt.entries(self) -> List<Entry> {
+  claim result.size == @journal.size + @guesses.size and result.starts_with(@journal)
+  claim every at in 0..@guesses.size { result[@journal.size + at].call == @final_calls[at] }
+
   var entries = copy @journal
   for at, guess in @guesses { entries.push(Entry { call: @final_calls[at], guess }) }
   entries
@@ -89,7 +96,7 @@ pub fn Hunt.predict(edit self, guess: Tune) {
     if guess == reply(@secret, call) {
       @right_so_far() == old @right_so_far() + 1
     } else {
-      @stage() == :calling and calls_in(@journal).has(call)
+      @stage() == :calling and @journal.starts_with(old @entries()) and calls_in(@journal).has(call)
     }
   }
 
