@@ -56,3 +56,11 @@ test "a save that's damaged, or that claims a win with wrong predictions, is set
   tab.reload()
   expect tab.is_visible("Try do, mi, sol")
 }
+
+test "a hunt can be won even if the browser won't save it" {
+  tab = open_tab("/")
+  tab.set_storage_full(true)
+  helpers.sing(tab, "1 2")
+  helpers.coax_out(tab, [:backtrack])
+  expect tab.is_visible("You coaxed it out!")
+}

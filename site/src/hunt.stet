@@ -63,7 +63,7 @@ pub fn Hunt.is_miss(self, entry: Entry) -> Bool {
 pub fn Hunt.hints(self) -> List<Trick> { @secret.first_items(@hint_count).list() }
 
 pub fn Hunt.take_hint(edit self) {
-  claim @secret == old @secret
+  claim identical(self, Hunt { ..old self, hint_count: @hint_count })
 
   if @stage() != :won and @hint_count < @secret.size { @hint_count += 1 }
 }
@@ -95,6 +95,8 @@ pub fn Hunt.predict(edit self, guess: Tune) {
   claim if old @question() is some(call) {
     if guess == reply(@secret, call) {
       @right_so_far() == old @right_so_far() + 1
+        and @journal == old @journal
+        and @final_calls == old @final_calls
     } else {
       @stage() == :calling and @journal.starts_with(old @entries()) and calls_in(@journal).has(call)
     }

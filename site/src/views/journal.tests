@@ -1,4 +1,4 @@
-import test_tabs { css, open_tab, wait }
+import test_tabs { css, open_tab }
 import ../helpers { Silence, journal_size, newest_reply, sing }
 import ../sound/speaker { Speaker }
 
@@ -10,6 +10,7 @@ test "the newest call is on top, and one that's sung twice is listed once" {
   sing(tab, "2 7")
   sing(tab, "1 3 5-")
   expect tab.texts(css(".journal h3")) == ["Call 2", "Call 1"]
+  expect tab.name_of(css(".journal li:first-child [aria-label^=Call]")) == "Call: re, ti"
   expect newest_reply(tab) == "Reply: ti, re"
 }
 

@@ -16,4 +16,5 @@ test "the count falls as calls separate the tricks" {
   expect tab.is_visible("3 of 12 possible jackalopes fit these replies.")
   sing(tab, "1 2 3")
   expect tab.has_text(css(".suspects"), "Only one jackalope fits")
+  expect tab.attribute(css("progress"), "value") == "1"
 }

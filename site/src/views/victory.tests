@@ -47,3 +47,15 @@ test "hints name the tricks in order, only after a yes, and cost their star" {
   expect tab.texts(css(".earned")) == ["Three in a row", "5 calls or fewer"]
   expect tab.texts(css(".victory h3")) == ["1. Howl", "2. Gallop"]
 }
+
+test "the secret is shown at work, from the last call to its reply" {
+  tab = open_tab("/?canyon=4")
+  sing(tab, "1")
+  coax_out(tab, [:waterhole, :horse_trade])
+  stages = [1, 2, 3].map(n => tab.name_of(css(".victory li:nth-child({n}) .chart")))
+  expect stages == [
+    "The call: sol, long la, long sol, ti",
+    "After Waterhole: mi, long re, long mi, do",
+    "After Horse Trade: long mi, re, mi, long do",
+  ]
+}
