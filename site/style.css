@@ -20,8 +20,14 @@ html, body, main { background: var(--ground) }
 main { min-height: 100dvh; outline: none }
 h2, h3 { margin: 0; font-family: var(--font-heading) }
 p { margin: 0 }
-button:where(:not(.primary, .danger, .plain, .link, .ghost), .ghost:hover:enabled) { background-color: var(--paper-shade) }
-button:where(:not(.primary, .danger, .plain, .link, .ghost):hover:enabled) { background-color: var(--pencil) }
+
+button:where(:not(.primary, .danger, .plain, .link, .ghost), .ghost:hover:enabled) {
+  background-color: var(--paper-shade);
+}
+
+button:where(:not(.primary, .danger, .plain, .link, .ghost):hover:enabled) {
+  background-color: var(--pencil);
+}
 
 /* Each step of the scale has its color, wherever a note is drawn. */
 .step-1 { --note: #ff8a75 }
@@ -67,7 +73,13 @@ button:where(:not(.primary, .danger, .plain, .link, .ghost):hover:enabled) { bac
   box-shadow: 0 10px 30px #0005;
 }
 
-.panel > header { display: flex; align-items: baseline; justify-content: space-between; gap: 0.5rem }
+.panel > header {
+  display: flex;
+  align-items: baseline;
+  justify-content: space-between;
+  gap: 0.5rem;
+}
+
 .panel > .row { --gap: 0.25rem }
 .panel > .row > .ghost { padding-inline: 0.45rem }
 .turn { outline: none }
@@ -103,7 +115,14 @@ dialog > header { display: flex; align-items: center; justify-content: space-bet
 
 /* On a phone, the reply comes right under the call, and the hunch rides along above the guide. */
 @media (width <= 760px) {
-  .camp { display: flex; flex-direction: column; align-items: stretch; gap: 0.6rem; padding-inline: 0.5rem }
+  .camp {
+    display: flex;
+    flex-direction: column;
+    align-items: stretch;
+    gap: 0.6rem;
+    padding-inline: 0.5rem;
+  }
+
   .clues { display: contents }
   .panel { padding: 0.75rem }
   .journal { max-height: 28rem }

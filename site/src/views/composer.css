@@ -33,10 +33,31 @@
 .keys button[aria-disabled="true"] { opacity: 0.55 }
 
 .column, .open-lanes { position: relative; flex: 1 1 0; min-width: 0 }
-.lane { position: relative; display: flex; align-items: center; height: var(--lane); min-height: 0; margin: 0; cursor: pointer }
+
+.lane {
+  position: relative;
+  display: flex;
+  align-items: center;
+  height: var(--lane);
+  min-height: 0;
+  margin: 0;
+  cursor: pointer;
+}
+
 .lane:nth-child(odd) { background: var(--paper-shade) }
 .column .lane { justify-content: center; border-right: 1px solid var(--pencil) }
-.lane input { position: absolute; z-index: 1; inset: 0; width: 100%; height: 100%; margin: 0; border-radius: 0; opacity: 0; cursor: pointer }
+
+.lane input {
+  position: absolute;
+  z-index: 1;
+  inset: 0;
+  width: 100%;
+  height: 100%;
+  margin: 0;
+  border-radius: 0;
+  opacity: 0;
+  cursor: pointer;
+}
 
 .lane span, .open-lanes .lane::before {
   display: grid;
@@ -72,6 +93,17 @@
   pointer-events: none;
 }
 
-.hold, .remove { display: grid; place-content: center; width: calc(100% - 3px); height: 1.5rem; min-height: 0; margin: 0.2rem auto 0; padding: 0; border-radius: 6px; color: var(--faded-ink) }
+.hold, .remove {
+  display: grid;
+  place-content: center;
+  width: calc(100% - 3px);
+  height: 1.5rem;
+  min-height: 0;
+  margin: 0.2rem auto 0;
+  padding: 0;
+  border-radius: 6px;
+  color: var(--faded-ink);
+}
+
 .hold { border: 1px solid var(--pencil); font-size: 0.72rem }
 .hold[aria-pressed="true"] { border-color: var(--ink); background: var(--ink); color: var(--paper) }

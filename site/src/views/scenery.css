@@ -21,7 +21,14 @@
 .head { transform-origin: 0 -96px; transition: rotate 0.2s }
 .head.singing { rotate: -14deg }
 
-.ripples path { fill: none; stroke: var(--paper); stroke-width: 3; stroke-linecap: round; animation: spread 0.9s linear infinite }
+.ripples path {
+  fill: none;
+  stroke: var(--paper);
+  stroke-width: 3;
+  stroke-linecap: round;
+  animation: spread 0.9s linear infinite;
+}
+
 .ripples path:nth-child(2) { animation-delay: -0.3s }
 .ripples path:nth-child(3) { animation-delay: -0.6s }
 

@@ -1,10 +1,32 @@
 .victory h2 { color: var(--rust); font-size: 1.4rem; text-align: center; outline: none }
 ol { margin: 0; padding: 0; list-style: none }
-ol li { display: flex; align-items: center; justify-content: space-between; gap: 0.75rem; margin: 0; padding: 0.3rem 0; border-top: 1px dashed var(--pencil); font-size: 0.85rem }
+
+ol li {
+  display: flex;
+  align-items: center;
+  justify-content: space-between;
+  gap: 0.75rem;
+  margin: 0;
+  padding: 0.3rem 0;
+  border-top: 1px dashed var(--pencil);
+  font-size: 0.85rem;
+}
+
 h3 { font-size: 0.95rem }
 
 .stars { display: flex; margin: 0; padding: 0; list-style: none }
-.stars li { display: grid; flex: 1; justify-items: center; gap: 0.2rem; margin: 0; color: var(--faded-ink); font-size: 0.8rem; text-decoration: line-through }
+
+.stars li {
+  display: grid;
+  flex: 1;
+  justify-items: center;
+  gap: 0.2rem;
+  margin: 0;
+  color: var(--faded-ink);
+  font-size: 0.8rem;
+  text-decoration: line-through;
+}
+
 .stars :global(svg) { width: 2.4rem; height: 2.4rem; stroke-width: 1; color: var(--pencil) }
 .stars .earned { color: var(--ink); text-decoration: none }
 .earned :global(svg) { color: #b87d18; fill: var(--gold) }
