@@ -27,6 +27,8 @@ pub spec fn are_fair(calls: [Tune], secret: Chain, tried: [Tune]) -> Bool {
     and every call in calls {
       not tried.has(call) and reply(secret, call).size <= longest_guess
     }
+    // Nobody wins by singing a call straight back.
+    and every call in calls { reply(secret, call) != call }
     and every position in 0..secret.size {
       any call in calls { triggers(call, secret, position) }
     }
@@ -36,11 +38,6 @@ pub spec fn are_fair(calls: [Tune], secret: Chain, tried: [Tune]) -> Bool {
 // it. Returns none if the player has tried every tune that would do.
 pub fn choose(secret: Chain, tried: [Tune], seed: Int) -> List<Tune>? {
   claim if result is some(calls) { are_fair(calls, secret, tried) }
-
-  // Nobody wins by singing a call straight back.
-  claim if result is some(calls) {
-    every call in calls { reply(secret, call) != call }
-  }
 
   var rng = random.new(seed)
   first = try find_call(secret, 0, tried, [], edit rng)

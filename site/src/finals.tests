@@ -30,5 +30,11 @@ test "calls aren't fair if one is tried, repeated or missing, or if a trick slee
 }
 
 test "calls aren't fair if a reply is too long to tap in" {
-  claim not are_fair([notes("1 2"), notes("1 5"), notes("1 5 1 5 1")], [:hiccup], [])
+  claim are_fair([notes("1 4"), notes("1 5"), notes("1 5 1 5 4")], [:hiccup], [])
+  claim not are_fair([notes("1 4"), notes("1 5"), notes("1 5 1 5 1")], [:hiccup], [])
+}
+
+test "calls aren't fair if one comes back unchanged" {
+  claim are_fair([notes("1 2"), notes("1 3"), notes("1 2 3")], [:backtrack], [])
+  claim not are_fair([notes("1 2"), notes("1 3"), notes("1 2 1")], [:backtrack], [])
 }

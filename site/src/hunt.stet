@@ -19,7 +19,7 @@ pub type Hunt {
   guesses: List<Tune> = [],
   hint_count: Size = 0,
 }
-  // The final calls are untried, and together they trigger every trick.
+  // The final calls are untried, none comes back unchanged, and together they trigger every trick.
   claim @final_calls.is_empty() or are_fair(@final_calls, @secret, calls_in(@journal))
   // A round has only right predictions, so nobody wins without three in a row.
   claim @guesses.size <= @final_calls.size

@@ -59,6 +59,20 @@ test "a final call can't be tried out and then predicted" {
   expect not hunt.final_calls.has(peeked)
 }
 
+// Reads a saved hunt for Backtrack, whose journal has the call 1 2.
+fn load_round(final_calls: [Str]) -> Hunt? {
+  journal = json.encode([Entry { call: notes("1 2") }].list())
+  calls = json.encode(final_calls.map(call => notes(call)))
+  json.try_decode<Hunt>(
+    `{"secret":["backtrack"],"journal":` + journal + `,"final_calls":` + calls + "}"
+  )
+}
+
+test "a saved round is refused if a final call is tried, repeated, too long or its own reply" {
+  expect load_round(["1 3", "1 4", "1 5"]) is not none
+  expect load_round(["1 3", "1 4", each("1 2", "1 3", "1 2 3 4 5 6 7 1 2", "1 5 1")]) is none
+}
+
 type Move = sing(Tune) | start | answer | miss | stop | peek
 
 // The seed is always the same, so that each round would ask the same calls if it were allowed to.
