@@ -38,3 +38,12 @@ test "calls aren't fair if one comes back unchanged" {
   claim are_fair([notes("1 2"), notes("1 3"), notes("1 2 3")], [:backtrack], [])
   claim not are_fair([notes("1 2"), notes("1 3"), notes("1 2 1")], [:backtrack], [])
 }
+
+test "the last three fair calls are found, though only one of them triggers the last trick" {
+  secret: Chain = [:uphill, :hiccup]
+  left = [notes("1 2 3 4-"), notes("2 3 4 5-"), notes("1 5 4 3-")]
+  tried = List.filled_by(tune_count, numbered_tune)
+    .filter(call => is_tuneful(call) and not left.has(call))
+  calls = choose(secret, tried, 1) else []
+  expect calls.size == 3 and left.all(call => calls.has(call))
+}

@@ -1,7 +1,7 @@
 // One player's hunt for one jackalope, from the first call until it comes out.
 import json { Json }
 import ./chain { Chain, reply }
-import ./finals { are_fair, final_count }
+import ./finals { are_fair, can_be_fair, final_count }
 import ./tricks { Trick }
 import ./tune { Note, Tune, longest_call }
 
@@ -84,6 +84,11 @@ pub fn Hunt.sing(edit self, call: Tune) {
 
 pub fn Hunt.start_coaxing(edit self, seed: Int) {
   claim @secret == old @secret and @journal == old @journal
+  claim if old @stage() == :calling and can_be_fair(@secret, calls_in(@journal)) {
+    @stage() == :coaxing and @right_so_far() == 0
+  }
+
+  claim if old @stage() != :calling { identical(self, old self) }
 
   if @stage() != :calling { return }
   @final_calls = finals.choose(@secret, calls_in(@journal), seed) else return
