@@ -24,17 +24,30 @@ pub type Hunt {
   // A round has only right predictions, so nobody wins without three in a row.
   claim @guesses.size <= @final_calls.size
   claim every at in 0..@guesses.size { @guesses[at] == reply(@secret, @final_calls[at]) }
+  // Whatever the player does, the tricks stay the same, and so the same call gets the same reply.
+  claim every method { @secret == old @secret }
+  // Nothing undoes a win, and only a prediction brings one nearer.
+  claim every method {
+    if old @stage() == :won { identical(self, old self) }
+  }
+  claim every method except [predict] { @right_so_far() <= old @right_so_far() }
 
 pub Hunt is Json
 
 pub fn calls_in(entries: [Entry]) -> List<Tune> { entries.map(entry => entry.call) }
 
-pub fn Hunt.new(secret: Chain) -> Hunt { Hunt { secret } }
+pub fn Hunt.new(secret: Chain) -> Hunt {
+  claim result.secret == secret and result.stage() == :calling and result.entries().is_empty()
+
+  Hunt { secret }
+}
 
 pub fn Hunt.stage(self) -> Stage {
-  claim if result == :won {
-    @final_calls.size == 3 and every at in 0..3 { @guesses[at] == reply(@secret, @final_calls[at]) }
-  }
+  claim (result == :won)
+    == (@final_calls.size == 3
+      and @guesses.size == 3
+      and every at in 0..3 { @guesses[at] == reply(@secret, @final_calls[at]) })
+  claim (result == :coaxing) == (@question() is not none)
 
   if @guesses.size == final_count { return :won }
   if @final_calls.is_empty() { :calling } else { :coaxing }
@@ -70,7 +83,6 @@ pub fn Hunt.take_hint(edit self) {
 
 // A call that has been sung before isn't written down again, so hearing it twice costs nothing.
 pub fn Hunt.sing(edit self, call: Tune) {
-  claim @secret == old @secret
   claim if old @stage() != :calling { identical(self, old self) }
   claim if old @stage() == :calling and 1 <= call.size <= longest_call {
     calls_in(@journal).has(call)
@@ -83,7 +95,7 @@ pub fn Hunt.sing(edit self, call: Tune) {
 }
 
 pub fn Hunt.start_coaxing(edit self, seed: Int) {
-  claim @secret == old @secret and @journal == old @journal
+  claim @journal == old @journal
   claim if old @stage() == :calling and can_be_fair(@secret, calls_in(@journal)) {
     @stage() == :coaxing and @right_so_far() == 0
   }
@@ -96,12 +108,13 @@ pub fn Hunt.start_coaxing(edit self, seed: Int) {
 
 // A wrong prediction ends the round.
 pub fn Hunt.predict(edit self, guess: Tune) {
-  claim @secret == old @secret
+  claim if old @question() is none { identical(self, old self) }
   claim if old @question() is some(call) {
     if guess == reply(@secret, call) {
       @right_so_far() == old @right_so_far() + 1
         and @journal == old @journal
         and @final_calls == old @final_calls
+        and @stage() == if old @right_so_far() == 2 { :won } else { :coaxing }
     } else {
       @stage() == :calling and @journal.starts_with(old @entries()) and calls_in(@journal).has(call)
     }
@@ -118,7 +131,6 @@ pub fn Hunt.predict(edit self, guess: Tune) {
 
 // The final calls that were answered go in the journal, so that no later round asks them again.
 pub fn Hunt.stop_coaxing(edit self) {
-  claim @secret == old @secret
   claim if old @stage() == :coaxing { @stage() == :calling and @journal == old @entries() }
   claim if old @stage() != :coaxing { identical(self, old self) }
 
@@ -126,4 +138,18 @@ pub fn Hunt.stop_coaxing(edit self) {
   @journal = @entries()
   @final_calls = []
   @guesses = []
+}
+
+// This is only here to be proved: a player who knows the tricks wins a round in three predictions,
+// and no sooner.
+pub fn is_won_by_three_right_predictions(take hunt: Hunt) -> Bool {
+  require hunt.stage() == :coaxing and hunt.right_so_far() == 0
+  claim result
+
+  for _ in 0..3 {
+    call: Tune = hunt.question() else return false
+    hunt.predict(reply(hunt.secret, call))
+  }
+
+  hunt.stage() == :won
 }
