@@ -13,14 +13,14 @@ import ./tune { Tune }
 
 pub data Verdict { call: Tune, guess: Tune, answer: Tune }
 
-live saved = storage.slot("jackalope.travels", Travels {})
+live saved = storage.slot("jackalope.travels", Travels())
 pub live progress = @saved.value
 
 // This is read once, so that playing in another tab doesn't move this one.
 var default_number: Number = @progress.last_canyon
 
 pub live here = canyon.numbered(number_in_address() else @default_number)
-live visit = @progress.visit(@here)
+pub live visit = @progress.visit(@here)
 pub live current = @visit.hunt
 pub live notebook = @visit.notebook
 pub live entries = @current.entries()
@@ -59,14 +59,14 @@ pub action ask_to_start_over() {
   skip if running
 
   number = @here.number
-  detail = "This erases your journal, your hunch and any stars for {@here.name}."
+  detail = "This erases your journal, your hunch and any stars for {@here.name}. The jackalope keeps its tricks, and won’t ask you a call that it has already answered."
   if await dialog.confirm(
     "Start over?",
     detail: detail,
     accept: "Start over",
     is_destructive: true,
   ) {
-    @saved.change(it => it.visits.retain((visited, _) => visited != number))
+    @saved.change(it => it.start_over(number))
     @verdict = none
     playback.stop()
   }

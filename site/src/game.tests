@@ -57,6 +57,21 @@ test "a save that's damaged, or that claims a win with wrong predictions, is set
   expect tab.is_visible("Try do, mi, sol")
 }
 
+const first_release_save = `{"last_canyon":1,"visits":[[1,{"hunt":{"secret":["backtrack"],`
+  + `"journal":[{"call":[{"step":1,"beats":1},{"step":3,"beats":1},{"step":5,"beats":2}]}],`
+  + `"final_calls":[`
+  + `[{"step":7,"beats":1},{"step":5,"beats":2},{"step":6,"beats":2},{"step":3,"beats":1}],`
+  + `[{"step":3,"beats":2},{"step":5,"beats":1},{"step":1,"beats":2},{"step":2,"beats":1}],`
+  + `[{"step":3,"beats":1},{"step":3,"beats":1},{"step":1,"beats":2},{"step":4,"beats":2}]],`
+  + `"guesses":[],"hint_count":0},"notebook":{"hunch":[],"ruled_out":[]}}]]}`
+
+test "a round that the first release saved goes on" {
+  tab = open_tab("/")
+  tab.store(:local, "jackalope.travels", first_release_save)
+  tab.reload()
+  expect final_call(tab) == notes("7 5- 6- 3") and newest_reply(tab) == "Reply: long sol, mi, do"
+}
+
 test "a hunt can be won even if the browser won't save it" {
   tab = open_tab("/")
   tab.set_storage_full(true)

@@ -18,16 +18,26 @@ pub type Hunt {
   final_calls: List<Tune> = [],
   guesses: List<Tune> = [],
   hint_count: Size = 0,
+  // These were answered before the player started over, which didn't make them untried again.
+  earlier_calls: List<Tune> = [],
 }
   // The final calls are untried, none comes back unchanged, and together they trigger every trick.
   claim @final_calls.is_empty() or are_fair(@final_calls, @secret, calls_in(@journal))
+  // allow(slow-guard): there are at most three final calls.
+  claim every call in @final_calls { not @earlier_calls.has(call) }
   // A round has only right predictions, so nobody wins without three in a row.
   claim @guesses.size <= @final_calls.size
   claim every at in 0..@guesses.size { @guesses[at] == reply(@secret, @final_calls[at]) }
   // Whatever the player does, the tricks stay the same, and so the same call gets the same reply.
   claim every method { @secret == old @secret }
-  // Nothing undoes a win, and only a prediction brings one nearer.
+  // A call that has been answered stays tried for good.
   claim every method {
+    every call: Tune {
+      if old @has_tried(call) { @has_tried(call) }
+    }
+  }
+  // Only starting over undoes a win, and only a prediction brings one nearer.
+  claim every method except [start_over] {
     if old @stage() == :won { identical(self, old self) }
   }
   claim every method except [predict] { @right_so_far() <= old @right_so_far() }
@@ -56,7 +66,19 @@ pub fn Hunt.stage(self) -> Stage {
 pub fn Hunt.right_so_far(self) -> Int { @guesses.size }
 
 // The final call that's waiting for a prediction.
-pub fn Hunt.question(self) -> Tune? { @final_calls.get(@guesses.size) }
+pub fn Hunt.question(self) -> Tune? {
+  // The player is never asked for a reply that they've already been given.
+  claim if result is some(call) { not @has_tried(call) }
+
+  @final_calls.get(@guesses.size)
+}
+
+// Whether the jackalope has ever answered this call, even if that was before starting over.
+pub spec fn Hunt.has_tried(self, call: Tune) -> Bool {
+  @earlier_calls.has(call)
+    or any entry in @journal { entry.call == call }
+    or any at in 0..@guesses.size { @final_calls[at] == call }
+}
 
 // Everything that the jackalope has answered, oldest first.
 pub fn Hunt.entries(self) -> List<Entry> {
@@ -96,14 +118,14 @@ pub fn Hunt.sing(edit self, call: Tune) {
 
 pub fn Hunt.start_coaxing(edit self, seed: Int) {
   claim @journal == old @journal
-  claim if old @stage() == :calling and can_be_fair(@secret, calls_in(@journal)) {
+  claim if old @stage() == :calling and can_be_fair(@secret, @earlier_calls + calls_in(@journal)) {
     @stage() == :coaxing and @right_so_far() == 0
   }
 
   claim if old @stage() != :calling { identical(self, old self) }
 
   if @stage() != :calling { return }
-  @final_calls = finals.choose(@secret, calls_in(@journal), seed) else return
+  @final_calls = finals.choose(@secret, @earlier_calls + calls_in(@journal), seed) else return
 }
 
 // A wrong prediction ends the round.
@@ -138,6 +160,15 @@ pub fn Hunt.stop_coaxing(edit self) {
   @journal = @entries()
   @final_calls = []
   @guesses = []
+}
+
+// All that's kept is the tricks, and which calls have been answered.
+pub fn Hunt.start_over(edit self) {
+  claim identical(self, Hunt { secret: @secret, earlier_calls: @earlier_calls })
+  claim every call in @earlier_calls { old @has_tried(call) }
+
+  answered = calls_in(@entries()).filter(call => not @earlier_calls.has(call))
+  self = Hunt { secret: @secret, earlier_calls: @earlier_calls + answered }
 }
 
 // This is only here to be proved: a player who knows the tricks wins a round in three predictions,

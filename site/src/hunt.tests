@@ -73,7 +73,15 @@ test "a saved round is refused if a final call is tried, repeated, too long or i
   expect load_round(["1 3", "1 4", each("1 2", "1 3", "1 2 3 4 5 6 7 1 2", "1 5 1")]) is none
 }
 
-type Move = sing(Tune) | start | answer | miss | stop | peek
+test "a saved round is refused if it asks a call from before starting over" {
+  var hunt = coaxing_backtrack()
+  text = json.encode(hunt)
+  expect json.try_decode<Hunt>(text) == hunt
+  earlier = `"earlier_calls":[` + json.encode(question_of(hunt)) + "]"
+  expect json.try_decode<Hunt>(text.replace(`"earlier_calls":[]`, earlier)) is none
+}
+
+type Move = sing(Tune) | start | answer | miss | stop | peek | start_over | reload
 
 // The seed is always the same, so that each round would ask the same calls if it were allowed to.
 test "however a hunt goes, no final call has been answered before" (pick: u16, moves: List<Move>) {
@@ -86,6 +94,8 @@ test "however a hunt goes, no final call has been answered before" (pick: u16, m
     match move {
       :start => hunt.start_coaxing(1)
       :stop => hunt.stop_coaxing()
+      :start_over => hunt.start_over()
+      :reload => hunt = json.decode<Hunt>(json.encode(hunt))
       :sing(call) => {
         if hunt.stage() == :calling { answered.push(call) }
         hunt.sing(call)

@@ -3,16 +3,53 @@ import json { Json }
 import ./canyon { Canyon, Number }
 import ./hunt { Hunt }
 import ./notebook { Notebook }
+import ./tune { Tune }
 
 pub data Visit is Json { hunt: Hunt, notebook: Notebook = Notebook {} }
 
-pub data Travels is Json { last_canyon: Number = 1, visits: Map<Int, Visit> = Map() }
+// Whether starting over would erase anything.
+pub fn Visit.has_progress(self) -> Bool {
+  @hunt.stage() != :calling
+    or not @hunt.entries().is_empty()
+    or not @hunt.hints().is_empty()
+    or @notebook != Notebook {}
+}
+
+pub type Travels { pub readonly last_canyon: Number = 1, visits: Map<Int, Visit> = Map() }
+  // No visit is ever dropped, since its hunt knows which calls have been tried.
+  claim every method {
+    every number, _ in old @visits { @visits.has(number) }
+  }
+
+pub Travels is Json
+
+pub fn Travels.new() -> Travels { Travels {} }
 
 pub fn Travels.visit(self, place: Canyon) -> Visit {
   @visits.get(place.number) else Visit { hunt: Hunt(place.secret) }
 }
 
 pub fn Travels.record(edit self, number: Number, take visit: Visit) {
+  claim @visits.get(number) == old visit
+  claim every other, was in old @visits { other == number or @visits.get(other) == was }
+
   @last_canyon = number
   @visits[number] = visit
+}
+
+pub fn Travels.start_over(edit self, number: Number) {
+  claim every other, was in old @visits {
+    @visits.get(other) is some(now)
+      and if other == number {
+        not now.has_progress()
+          and every call: Tune { now.hunt.has_tried(call) == was.hunt.has_tried(call) }
+      } else {
+        now == was
+      }
+  }
+
+  if edit @visits.get(number) is some(visit) {
+    visit.hunt.start_over()
+    visit.notebook = Notebook {}
+  }
 }

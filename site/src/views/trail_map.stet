@@ -46,7 +46,7 @@ pub view TrailMap(on.close) {
         </button>
       }
     </div>
-    if game.progress.visits.has(game.here.number) {
+    if game.visit.has_progress() {
       <button
         class="link"
         on.click={

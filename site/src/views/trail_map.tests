@@ -1,7 +1,7 @@
 import test_tabs { BrowserTab, css, open_tab, wait }
-import ../helpers { Silence, coax_out, journal_size, predict, sing }
+import ../helpers { Silence, coax_out, final_call, journal_size, predict, sing }
 import ../sound/speaker { Speaker }
-import ../tune { notes }
+import ../tune { Tune, notes }
 
 with test_tabs, Speaker = Silence {}
 
@@ -76,4 +76,41 @@ test "starting over asks first, and clears only this canyon" {
   expect journal_size(tab) == 0
   tab.visit("/?canyon=2")
   expect journal_size(tab) == 1
+}
+
+test "after starting over, a final call is never one whose reply has been shown" {
+  tab = open_tab("/")
+  var answered = List<Tune>()
+  for _ in 0..3 {
+    sing(tab, "1 2")
+    tab.click("Coax it out")
+    asked = final_call(tab)
+    expect not answered.has(asked)
+    answered.push(asked)
+    predict(tab, if each(true, false) { asked.reversed() } else { notes("1") })
+    choose(tab, "Start Echo Gulch over")
+    tab.click("Start over")
+    tab.reload()
+  }
+}
+
+test "starting over takes away the stars, hints and hunch, and leaves nothing more to erase" {
+  tab = open_tab("/")
+  tab.click("Get a hint")
+  tab.click("Ask her")
+  tab.click("Suspect Howl")
+  sing(tab, "1 2")
+  coax_out(tab, [:backtrack])
+  choose(tab, "Start Echo Gulch over")
+  tab.click("Start over")
+  expect tab.count(css(".hint")) == 0 and tab.count(css(".hunch")) == 0
+  tab.click("Canyons")
+  expect tab.texts(css(".stop span"))[0] == "☆☆☆" and not tab.is_visible("Start Echo Gulch over")
+  tab.press("escape")
+
+  // A call from before is written down and counted afresh.
+  sing(tab, "1 2")
+  expect tab.is_visible("1 call · par 3")
+  coax_out(tab, [:backtrack])
+  expect tab.count(css(".earned")) == 3
 }
