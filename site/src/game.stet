@@ -5,7 +5,6 @@ import extra/sortable
 import widgets/dialog
 import widgets/toasts
 import ./canyon { Number }
-import ./chain { reply }
 import ./sound/playback
 import ./travels { Travels, Visit }
 import ./tricks { Trick }
@@ -73,12 +72,13 @@ pub action ask_to_start_over() {
 }
 
 // This changes the newest save, which another tab may have written.
-fn change(make_change: pure fn(edit Visit)) {
+fn change<R: Owned>(make_change: pure fn(edit Visit) -> R) -> R {
   place = copy @here
   @saved.change(it => {
     var changed = it.visit(place)
-    make_change(edit changed)
+    outcome = make_change(edit changed)
     it.record(place.number, changed)
+    outcome
   })
 }
 
@@ -89,13 +89,19 @@ pub fn sing(call: Tune) {
   replay(call)
 }
 
-pub fn replay(call: Tune) { playback.perform(call, reply(@current.secret, call)) }
+pub fn reply_to(call: Tune) -> Tune? { @current.reply_to(call) }
+
+// Nothing is played for a call that isn't in the journal, such as one that came too late, after
+// another tab had started a round.
+pub fn replay(call: Tune) {
+  if reply_to(call) is some(answer) { playback.perform(call, answer) }
+}
 
 pub fn start_coaxing() {
   // Backing out and starting again brings the same calls, so nobody can shop for easy ones.
   seed = @here.number * 1000 + @entries.size
   change(it => it.hunt.start_coaxing(seed))
-  if @question is none {
+  if @current.stage() == :calling {
     toasts.show("You’ve tried every call that it could ask you.")
   }
 
@@ -113,8 +119,9 @@ pub fn play_question() {
 
 pub fn predict(guess: Tune) {
   call: Tune = @question else return
-  answer = reply(@current.secret, call)
-  change(it => it.hunt.predict(guess))
+  was_waiting = change(it => it.hunt.predict(call, guess))
+  if not was_waiting { return }
+  answer = reply_to(call) else panic("a call is answered once it's been predicted")
   has_won = @current.stage() == :won
   playback.answer(call, answer, has_encore: has_won)
   if not has_won { @verdict = Verdict { call, guess, answer } }

@@ -1,4 +1,4 @@
-import test_tabs { open_tab }
+import test_tabs { BrowserTab, css, open_tab }
 import ./helpers { Silence, final_call, journal_size, newest_reply, tap_in }
 import ./sound/speaker { Speaker }
 import ./tune { notes }
@@ -41,6 +41,58 @@ test "two tabs share one hunt, so a second tab can't try out a final call" {
   expect journal_size(first) == 2 and journal_size(second) == 2
   first.click("Coax it out")
   expect not second.is_visible("Sing it") and final_call(second) == final_call(first)
+}
+
+// Opens a tab on the same game, has `play` move on in it, and gives `tab` the new save without
+// telling it, as happens to a tab that the browser has frozen. Returns the other tab.
+fn play_behind_its_back(tab: BrowserTab, play: fn(BrowserTab)) -> BrowserTab {
+  other = open_tab("/", browser: "other")
+  other.store(:local, "jackalope.travels", tab.stored(:local, "jackalope.travels"))
+  play(other)
+  tab.store(:local, "jackalope.travels", other.stored(:local, "jackalope.travels"), is_heard: false)
+  other
+}
+
+fn yodels_played() -> Int {
+  Speaker.play.calls.count(played => played.args.cues.any(cue => cue.voice == :jackalope))
+}
+
+test "a tab that missed the start of a round can't try out its final call" {
+  tab = open_tab("/")
+  helpers.sing(tab, "1 2")
+  other = play_behind_its_back(tab, it => it.click("Coax it out"))
+  tap_in(tab, final_call(other))
+  tab.click("Sing it")
+  expect final_call(tab) == final_call(other) and journal_size(tab) == 1
+  expect yodels_played() == 1 and tab.texts(css(".song.jackalope .note")) == ["2", "1"]
+}
+
+test "a tab that missed the end of a round isn't told the reply to its old final call" {
+  tab = open_tab("/")
+  helpers.sing(tab, "1 2")
+  tab.click("Coax it out")
+  _ = play_behind_its_back(tab, it => it.click("Back off"))
+  helpers.predict(tab, notes("1"))
+  expect tab.is_visible("Your call") and journal_size(tab) == 1
+  expect yodels_played() == 1 and tab.count(css(".song.jackalope svg")) == 0
+}
+
+test "a prediction from a tab that's one call behind isn't held against the next call" {
+  tab = open_tab("/")
+  helpers.sing(tab, "1 2")
+  tab.click("Coax it out")
+  right = final_call(tab).reversed()
+  _ = play_behind_its_back(tab, it => helpers.predict(it, right))
+  helpers.predict(tab, right)
+  expect tab.is_visible("Final call 2 of 3") and tab.texts(css(".journal .tag")) == ["Predicted"]
+}
+
+test "a tab that missed a win shows it, and doesn't say that the calls have run out" {
+  tab = open_tab("/")
+  helpers.sing(tab, "1 2")
+  _ = play_behind_its_back(tab, it => helpers.coax_out(it, [:backtrack]))
+  tab.click("Coax it out")
+  expect tab.is_visible("You coaxed it out!") and not tab.screen().contains("tried every call")
 }
 
 test "a save that's damaged, or that claims a win with wrong predictions, is set aside" {

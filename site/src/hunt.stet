@@ -90,6 +90,18 @@ pub fn Hunt.entries(self) -> List<Entry> {
   entries
 }
 
+// The jackalope's reply to a call, but only once it has answered that call.
+pub fn Hunt.reply_to(self, call: Tune) -> Tune? {
+  claim (result is not none) == any entry in @entries() { entry.call == call }
+  claim if result is some(answer) { answer == reply(@secret, call) and @has_tried(call) }
+
+  // A final call's reply can't be had before it's predicted.
+  claim every at in @guesses.size..@final_calls.size { @final_calls[at] != call or result is none }
+
+  is_answered = @journal.any(entry => entry.call == call) or @final_calls[..@guesses.size].has(call)
+  if is_answered { reply(@secret, call) } else { none }
+}
+
 pub fn Hunt.is_miss(self, entry: Entry) -> Bool {
   entry.guess is some(guess) and guess != reply(@secret, entry.call)
 }
@@ -128,10 +140,12 @@ pub fn Hunt.start_coaxing(edit self, seed: Int) {
   @final_calls = finals.choose(@secret, @earlier_calls + calls_in(@journal), seed) else return
 }
 
-// A wrong prediction ends the round.
-pub fn Hunt.predict(edit self, guess: Tune) {
-  claim if old @question() is none { identical(self, old self) }
-  claim if old @question() is some(call) {
+// A wrong prediction ends the round. Another tab may have moved on since the player saw `call`, so
+// this returns false, and does nothing, unless that's the final call that's waiting.
+pub fn Hunt.predict(edit self, call: Tune, guess: Tune) -> ignorable Bool {
+  claim result == (old @question() == call)
+  claim if result { @reply_to(call) is not none } else { identical(self, old self) }
+  claim if result {
     if guess == reply(@secret, call) {
       @right_so_far() == old @right_so_far() + 1
         and @journal == old @journal
@@ -142,13 +156,15 @@ pub fn Hunt.predict(edit self, guess: Tune) {
     }
   }
 
-  call: Tune = @question() else return
+  if @question() != call { return false }
   if guess == reply(@secret, call) {
     @guesses.push(guess)
   } else {
     @stop_coaxing()
     @journal.push(Entry { call, guess })
   }
+
+  true
 }
 
 // The final calls that were answered go in the journal, so that no later round asks them again.
@@ -179,7 +195,7 @@ pub fn is_won_by_three_right_predictions(take hunt: Hunt) -> Bool {
 
   for _ in 0..3 {
     call: Tune = hunt.question() else return false
-    hunt.predict(reply(hunt.secret, call))
+    hunt.predict(call, reply(hunt.secret, call))
   }
 
   hunt.stage() == :won

@@ -19,20 +19,20 @@ test "three right predictions win, and nothing undoes that" {
   var hunt = coaxing_backtrack()
   for _ in 0..3 {
     expect hunt.stage() == :coaxing
-    hunt.predict(question_of(hunt).reversed())
+    hunt.predict(question_of(hunt), question_of(hunt).reversed())
   }
 
   hunt.stop_coaxing()
   hunt.start_coaxing(2)
-  hunt.predict(notes("1"))
+  hunt.predict(hunt.final_calls[2], notes("1"))
   hunt.sing(notes("1"))
   expect hunt.stage() == :won and hunt.entries().size == 3
 }
 
 test "a miss ends the round, and the next round starts from nothing with other calls" {
   var hunt = coaxing_backtrack()
-  hunt.predict(question_of(hunt).reversed())
-  hunt.predict(notes("1"))
+  hunt.predict(question_of(hunt), question_of(hunt).reversed())
+  hunt.predict(question_of(hunt), notes("1"))
   expect hunt.stage() == :calling
   expect hunt.entries().map(entry => hunt.is_miss(entry)) == [false, true]
 
@@ -43,7 +43,10 @@ test "a miss ends the round, and the next round starts from nothing with other c
 
 test "the right steps in the wrong rhythm are a miss" {
   var hunt = coaxing_backtrack()
-  hunt.predict(question_of(hunt).reversed().map(note => note.with_other_length()))
+  hunt.predict(
+    question_of(hunt),
+    question_of(hunt).reversed().map(note => note.with_other_length()),
+  )
   expect hunt.stage() == :calling
 }
 
@@ -101,7 +104,7 @@ test "however a hunt goes, no final call has been answered before" (pick: u16, m
         hunt.sing(call)
       }
       :answer | :miss => if asked is some(call) {
-        hunt.predict(if move is :answer { reply(hunt.secret, call) } else { call })
+        hunt.predict(call, if move is :answer { reply(hunt.secret, call) } else { call })
         answered.push(call)
       }
       :peek => if asked is some(call) {

@@ -80,6 +80,7 @@ test "starting over asks first, and clears only this canyon" {
 
 test "after starting over, a final call is never one whose reply has been shown" {
   tab = open_tab("/")
+  is_right = each(true, false)
   var answered = List<Tune>()
   for _ in 0..3 {
     sing(tab, "1 2")
@@ -87,7 +88,7 @@ test "after starting over, a final call is never one whose reply has been shown"
     asked = final_call(tab)
     expect not answered.has(asked)
     answered.push(asked)
-    predict(tab, if each(true, false) { asked.reversed() } else { notes("1") })
+    predict(tab, if is_right { asked.reversed() } else { notes("1") })
     choose(tab, "Start Echo Gulch over")
     tab.click("Start over")
     tab.reload()
