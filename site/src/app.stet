@@ -2,8 +2,11 @@ import widgets/dialog { ConfirmDialog }
 import widgets/toasts { ToastList }
 import widgets/tooltips { Tooltips }
 import ./game
+import ./hunt { Hunt }
 import ./keys
+import ./sound/playback
 import ./sound/speaker { Speaker, WebAudio }
+import ./travels { Travels }
 import ./views/calling { Calling }
 import ./views/coaxing { Outcome, Question }
 import ./views/field_guide { FieldGuide }
@@ -13,6 +16,26 @@ import ./views/scene { Scene }
 import ./views/victory { Victory }
 
 with Speaker = WebAudio {}
+
+// These cover every handler, action and task. The jackalope only sings a reply that the hunt in
+// progress has just given for that call, and a hunt gives none for a call that it hasn't answered.
+claim before playback.perform(call, sung) {
+  sung.is_empty() or any game.reply_to(asked) returned answer { asked == call and answer == sung }
+}
+
+claim before playback.answer(call, sung, _) {
+  any game.reply_to(asked) returned answer { asked == call and answer == sung }
+}
+
+// Nothing gets at the secret by playing a spare copy of the hunt, apart from these moves.
+claim never uses Hunt.sing except [game.sing]
+claim never uses Hunt.predict except [game.predict]
+claim never uses Hunt.take_hint except [game.take_hint]
+claim never uses Hunt.start_over except [Travels.start_over]
+
+// A hint costs a star, and starting over erases a journal, so each waits for a yes.
+claim before game.take_hint() { dialog.confirm returned true }
+claim before Travels.start_over(_, _) { dialog.confirm returned true }
 
 view Page() {
   <main class="light" on.keydown={keys.press(event)}>

@@ -3,11 +3,19 @@
 import random
 import time
 import ./chain { Chain, most_tricks }
+import ./hunt { Hunt }
 import ./lineup
 
 pub type Number = Int where 1 <= it <= 999_999_999
 pub type Sky = dusk | night | dawn | noon
-pub data Canyon { key number: Number, name: Text, sky: Sky, secret: Chain }
+
+// Only a hunt is told the secret.
+pub type Canyon {
+  pub readonly key number: Number,
+  pub readonly name: Text,
+  pub readonly sky: Sky,
+  secret: Chain,
+}
 
 pub const trail: List<Canyon> = [
   stop(1, "Echo Gulch", :dusk, [:backtrack]),
@@ -31,6 +39,8 @@ const last_names: List<Text> = ["Canyon", "Gulch", "Arroyo", "Hollow", "Ravine",
 fn stop(number: Number, name: Text, sky: Sky, secret: Chain) -> Canyon {
   Canyon { number, name, sky, secret }
 }
+
+pub fn Canyon.new_hunt(self) -> Hunt { Hunt(@secret) }
 
 pub fn numbered(number: Number) -> Canyon {
   if number <= trail.size { return trail[number - 1] }

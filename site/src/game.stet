@@ -50,7 +50,7 @@ pub fn ride_on() {
   if @here.number < canyon.trail.size {
     ride_to(@here.number + 1)
   } else {
-    ride_anywhere(@here.secret.size)
+    ride_anywhere(@current.trick_count())
   }
 }
 

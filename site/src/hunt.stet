@@ -2,6 +2,7 @@
 import json { Json }
 import ./chain { Chain, reply }
 import ./finals { are_fair, can_be_fair, final_count }
+import ./lineup
 import ./tricks { Trick }
 import ./tune { Note, Tune, longest_call }
 
@@ -12,7 +13,8 @@ pub type Stage = calling | coaxing | won
 pub data Entry is Json { call: Tune, guess: Tune? = none }
 
 pub type Hunt {
-  pub readonly secret: Chain,
+  // This is private, so that the page can't work out a reply that the player hasn't earned.
+  secret: Chain,
   journal: List<Entry> = [],
   // These are the final calls of the round in progress, and the predictions made in it so far.
   final_calls: List<Tune> = [],
@@ -36,6 +38,8 @@ pub type Hunt {
       if old @has_tried(call) { @has_tried(call) }
     }
   }
+  // No trick is given away unasked.
+  claim every method except [take_hint, start_over] { @hint_count == old @hint_count }
   // Only starting over undoes a win, and only a prediction brings one nearer.
   claim every method except [start_over] {
     if old @stage() == :won { identical(self, old self) }
@@ -44,10 +48,13 @@ pub type Hunt {
 
 pub Hunt is Json
 
-pub fn calls_in(entries: [Entry]) -> List<Tune> { entries.map(entry => entry.call) }
+fn calls_in(entries: [Entry]) -> List<Tune> { entries.map(entry => entry.call) }
 
 pub fn Hunt.new(secret: Chain) -> Hunt {
-  claim result.secret == secret and result.stage() == :calling and result.entries().is_empty()
+  claim result.secret == secret
+    and result.stage() == :calling
+    and result.entries().is_empty()
+    and result.hints().is_empty()
 
   Hunt { secret }
 }
@@ -62,6 +69,17 @@ pub fn Hunt.stage(self) -> Stage {
   if @guesses.size == final_count { return :won }
   if @final_calls.is_empty() { :calling } else { :coaxing }
 }
+
+pub fn Hunt.trick_count(self) -> Int { @secret.size }
+
+pub fn Hunt.revealed_tricks(self) -> Chain? {
+  claim result == if @stage() == :won { some(@secret) } else { none }
+
+  if @stage() == :won { @secret } else { none }
+}
+
+// How many jackalopes would have given the replies in the journal.
+pub fn Hunt.suspect_count(self) -> Int { lineup.suspects(@secret, calls_in(@entries())).size }
 
 pub fn Hunt.right_so_far(self) -> Int { @guesses.size }
 
@@ -107,10 +125,15 @@ pub fn Hunt.is_miss(self, entry: Entry) -> Bool {
 }
 
 // The tricks that have been given away, from the start of the chain.
-pub fn Hunt.hints(self) -> List<Trick> { @secret.first_items(@hint_count).list() }
+pub fn Hunt.hints(self) -> List<Trick> {
+  claim result == @secret[..min(@hint_count, @secret.size)]
+
+  @secret.first_items(@hint_count).list()
+}
 
 pub fn Hunt.take_hint(edit self) {
   claim identical(self, Hunt { ..old self, hint_count: @hint_count })
+  claim if @stage() != :won { @hints().size == min(old @hints().size + 1, @secret.size) }
 
   if @stage() != :won and @hint_count < @secret.size { @hint_count += 1 }
 }

@@ -29,6 +29,22 @@ test "three right predictions win, and nothing undoes that" {
   expect hunt.stage() == :won and hunt.entries().size == 3
 }
 
+test "a reply is given only for a call that's been answered, and the tricks only after a win" {
+  var hunt = Hunt([:backtrack])
+  expect hunt.reply_to(notes("1 2")) is none
+  hunt.sing(notes("1 2"))
+  expect hunt.reply_to(notes("1 2")) == notes("2 1")
+  hunt.start_coaxing(1)
+  for _ in 0..3 {
+    call = question_of(hunt)
+    expect hunt.reply_to(call) is none and hunt.revealed_tricks() is none
+    hunt.predict(call, call.reversed())
+    expect hunt.reply_to(call) == call.reversed()
+  }
+
+  expect hunt.revealed_tricks() is some([:backtrack])
+}
+
 test "a miss ends the round, and the next round starts from nothing with other calls" {
   var hunt = coaxing_backtrack()
   hunt.predict(question_of(hunt), question_of(hunt).reversed())

@@ -4,7 +4,7 @@ import ./hunt { Hunt }
 pub type Star = coaxed | thrifty | sure_footed
 
 // The thrifty star allows this many calls of the player's own.
-pub fn par(hunt: Hunt) -> Int { 2 * hunt.secret.size + 1 }
+pub fn par(hunt: Hunt) -> Int { 2 * hunt.trick_count() + 1 }
 
 pub fn calls_used(hunt: Hunt) -> Int { hunt.entries().count(entry => entry.guess is none) }
 

@@ -26,7 +26,7 @@ pub Travels is Json
 pub fn Travels.new() -> Travels { Travels {} }
 
 pub fn Travels.visit(self, place: Canyon) -> Visit {
-  @visits.get(place.number) else Visit { hunt: Hunt(place.secret) }
+  @visits.get(place.number) else Visit { hunt: place.new_hunt() }
 }
 
 pub fn Travels.record(edit self, number: Number, take visit: Visit) {

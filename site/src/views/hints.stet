@@ -14,7 +14,7 @@ pub view HintButton() {
     }
   }
 
-  if game.current.stage() != :won and game.current.hints().size < game.current.secret.size {
+  if game.current.stage() != :won and game.current.hints().size < game.current.trick_count() {
     <button class="ghost small" on.click={await ask()}>
       <Icon name={icons.lightbulb}/>"Get a hint"
     </button>

@@ -8,9 +8,7 @@ import ../guide { name_of }
 import ../tune { Tune }
 import ./chart { Chart }
 
-fn explains(call: Tune) -> Bool {
-  reply(game.notebook.hunch, call) == reply(game.current.secret, call)
-}
+fn explains(call: Tune) -> Bool { game.reply_to(call) == reply(game.notebook.hunch, call) }
 
 pub view Hunch() {
   live fitting = game.entries.count(entry => explains(entry.call))

@@ -1,6 +1,5 @@
 // Every call that the jackalope has answered, with the newest on top.
 import icons { Icon }
-import ../chain { reply }
 import ../draft
 import ../game
 import ../hunt { Entry }
@@ -53,7 +52,7 @@ view Welcome() {
 }
 
 view Exchange(entry: Entry, number: Int) {
-  live answer = reply(game.current.secret, entry.call)
+  live answer = game.reply_to(entry.call) else []
   live is_playing = playback.duet.call == entry.call
 
   fn lit(voice: Voice) -> Int? {

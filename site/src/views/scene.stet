@@ -15,7 +15,7 @@ pub view Scene() {
       <hgroup>
         <h1>"The Jackalope Yodels Back"</h1>
         <p>
-          "{game.here.name} · {game.current.secret.size.with_noun("secret trick", "secret tricks")}"
+          "{game.here.name} · {game.current.trick_count().with_noun("secret trick", "secret tricks")}"
         </p>
       </hgroup>
       <Toolbar/>

@@ -1,11 +1,10 @@
 // Shows how far the calls so far have narrowed things down, without saying which tricks are left.
 import ../game
-import ../hunt { calls_in }
 import ../lineup
 
 pub view Suspects() {
-  live total = lineup.with_trick_count(game.current.secret.size).size
-  live left = lineup.suspects(game.current.secret, calls_in(game.entries)).size
+  live total = lineup.with_trick_count(game.current.trick_count()).size
+  live left = game.current.suspect_count()
 
   // On this scale, halving the suspects always moves the bar by the same amount.
   live narrowed = 1.0 - F64(max(@left, 1)).ln() / F64(@total).ln()

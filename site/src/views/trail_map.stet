@@ -70,7 +70,7 @@ view Stop(place: Canyon, on.choose) {
     on.click={on.choose()}
   >
     <b>{place.name}</b>
-    <small>{@hunt.secret.size.with_noun("trick", "tricks")}</small>
+    <small>{@hunt.trick_count().with_noun("trick", "tricks")}</small>
     <span role="img" aria-label="{@earned} of 3 stars">
       "{"★".repeat(@earned)}{"☆".repeat(3 - @earned)}"
     </span>

@@ -36,6 +36,7 @@ fn copy_dare() {
 }
 
 view Secret() {
+  secret = game.current.revealed_tricks() else return
   last = game.entries.last() else return
 
   <ol>
@@ -43,11 +44,11 @@ view Secret() {
       <p class="aside">"Here’s what it did to that last call."</p>
       <Chart tune={last.call} label="The call"/>
     </li>
-    for at, trick in game.current.secret key at {
+    for at, trick in secret key at {
       about = guide.describe(trick)
       <li>
         <div><h3>"{at + 1}. {about.name}"</h3><p class="aside">{about.rule}</p></div>
-        <Chart tune={reply(game.current.secret[..at + 1], last.call)} label="After {about.name}"/>
+        <Chart tune={reply(secret[..at + 1], last.call)} label="After {about.name}"/>
       </li>
     }
   </ol>
