@@ -1,0 +1,97 @@
+#!/usr/bin/env node
+// Listens to the built page. It records calls and their replies in Echo Gulch, whose jackalope
+// sings backward, and measures each note's pitch, start and length from the samples.
+import assert from "node:assert/strict";
+import { record } from "./synthesizer/record.mjs";
+
+// These are written out again, and not taken from the page, so that a slip there shows up here.
+const scaleHertz = [261.63, 293.66, 329.63, 349.23, 392.0, 440.0, 493.88];
+const beatMs = 300;
+const crossingMs = 600;
+
+// Between them, these have every step both short and long, repeated notes, and the widest leap.
+const takes = [
+  { call: "1 2 3 3 4- 5-", rate: 48_000 },
+  { call: "7 1- 7- 6 5 4", rate: 44_100 },
+  { call: "2- 3- 6-", rate: 48_000 },
+];
+
+function expectedNotes(call) {
+  const words = call.split(" ");
+  let start = 0;
+  return [...words, ...words.toReversed()].map((word, at) => {
+    if (at === words.length) start += crossingMs;
+    const length = word.endsWith("-") ? 2 * beatMs : beatMs;
+    start += length;
+    return { hertz: scaleHertz[word[0] - 1], start: start - length, length };
+  });
+}
+
+// The stretches of sound that have at least 5 ms of silence between them, as positions of samples.
+function findNotes(samples, rate) {
+  const notes = [];
+  samples.forEach((sample, at) => {
+    if (Math.abs(sample) < 0.003) return;
+    if (notes.length > 0 && at - notes.at(-1).to < rate * 0.005) notes.at(-1).to = at;
+    else notes.push({ from: at, to: at });
+  });
+
+  return notes;
+}
+
+// A note's pitch comes from the shortest delay after which its wave repeats.
+function pitchOf(wave, rate) {
+  const likeness = (delay) => wave.reduce((sum, x, at) => sum + x * (wave[at + delay] ?? 0), 0);
+  const scores = Array.from({ length: Math.floor(rate / 100) }, (_, delay) => likeness(delay));
+  const delay = scores.findIndex(
+    (score, at) => score > 0.85 * scores[0] && score > scores[at - 1] && score >= scores[at + 1],
+  );
+
+  const [before, peak, after] = scores.slice(delay - 1, delay + 2);
+  return rate / (delay + (before - after) / (2 * (before - 2 * peak + after)));
+}
+
+function strengthOf(hertz, wave, rate) {
+  const part = (f) => wave.reduce((sum, x, at) => sum + x * f((2 * Math.PI * hertz * at) / rate), 0);
+  return Math.hypot(part(Math.cos), part(Math.sin));
+}
+
+function expectNear(what, measured, expected, tolerance) {
+  assert(Math.abs(measured - expected) <= tolerance, `${what} is ${measured}, and not ${expected}`);
+}
+
+const mix = ([left, right]) => left.map((sample, at) => sample + right[at]);
+
+for (const { call, rate } of takes) {
+  const ms = (sampleCount) => (sampleCount * 1000) / rate;
+  const expected = expectedNotes(call);
+
+  // Where a note ends can only be measured without the canyon's ring.
+  const dry = mix(await record({ call, rate, ring: false }));
+  const channels = await record({ call, rate, ring: true });
+  const ringing = mix(channels);
+  const notes = findNotes(dry, rate);
+  assert.equal(notes.length, expected.length, `${call}: the number of separate notes`);
+
+  for (const [at, { from, to }] of notes.entries()) {
+    const [name, note] = [`${call}: note ${at + 1}`, expected[at]];
+    expectNear(`${name}'s start`, ms(from - notes[0].from), note.start, 5);
+
+    // A singer takes a breath of 15 ms at the end of each note.
+    expectNear(`${name}'s length`, ms(to - from), note.length - 15, 5);
+
+    // A yodel takes 80 ms to settle, and then has to be within a tenth of a semitone.
+    const settled = from + rate * 0.08;
+    const cents = 1200 * Math.log2(pitchOf(dry.subarray(settled, to), rate) / note.hertz);
+    expectNear(`${name}'s error in cents`, cents, 0, 10);
+
+    const strengths = scaleHertz.map((hertz) => strengthOf(hertz, ringing.subarray(settled, to), rate));
+    const strongest = scaleHertz[strengths.indexOf(Math.max(...strengths))];
+    assert.equal(strongest, note.hertz, `${name} is drowned by the ring of another`);
+  }
+
+  for (const channel of channels) {
+    const peak = channel.reduce((most, sample) => Math.max(most, Math.abs(sample)), 0);
+    assert(0.1 < peak && peak < 1, `${call}: a peak of ${peak} is too faint, or clips`);
+  }
+}

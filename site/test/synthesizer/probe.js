@@ -1,0 +1,56 @@
+// This runs in the built page, ahead of its own script. It sings the call that the address names,
+// renders what the page sends to the loudspeaker, and posts the samples back.
+const query = new URLSearchParams(location.search);
+const sampleRate = Number(query.get("rate"));
+const stepNames = ["do", "re", "mi", "fa", "sol", "la", "ti"];
+let audio;
+
+window.AudioContext = class extends OfflineAudioContext {
+  constructor() {
+    super({ numberOfChannels: 2, length: 7 * sampleRate, sampleRate });
+    audio = this;
+  }
+
+  async resume() {}
+};
+
+// A convolver with no buffer is silent, which takes the ring out of the canyon.
+if (query.get("ring") === "false") {
+  window.ConvolverNode = class extends ConvolverNode {
+    constructor(context) {
+      super(context);
+    }
+  };
+}
+
+async function until(find) {
+  for (;;) {
+    await new Promise((resolve) => setTimeout(resolve, 20));
+    const found = find();
+    if (found) return found;
+  }
+}
+
+async function click(label) {
+  const isWanted = (button) => (button.ariaLabel ?? button.textContent) === label && !button.disabled;
+  (await until(() => [...document.querySelectorAll("button")].find(isWanted))).click();
+}
+
+async function singAndRender() {
+  // The offline clock stands still, so notes that sounded as they were tapped in would pile up.
+  await click("Mute");
+  for (const [at, word] of query.get("call").split(" ").entries()) {
+    await click(`Add ${stepNames[word[0] - 1]}`);
+    if (word.endsWith("-")) await click(`Hold note ${at + 1}`);
+  }
+
+  await click("Mute");
+  await click("Sing it");
+  const sound = await (await until(() => audio)).startRendering();
+  return new Blob([sound.getChannelData(0), sound.getChannelData(1)]);
+}
+
+singAndRender().then(
+  (samples) => fetch("/heard", { method: "POST", body: samples }),
+  (error) => fetch("/failed", { method: "POST", body: String(error) }),
+);
