@@ -101,7 +101,9 @@ pub spec fn Hunt.has_tried(self, call: Tune) -> Bool {
 // Everything that the jackalope has answered, oldest first.
 pub fn Hunt.entries(self) -> List<Entry> {
   claim result.size == @journal.size + @guesses.size and result.starts_with(@journal)
-  claim every at in 0..@guesses.size { result[@journal.size + at].call == @final_calls[at] }
+  claim every at in 0..@guesses.size {
+    result[@journal.size + at] == Entry { call: @final_calls[at], guess: @guesses[at] }
+  }
 
   var entries = copy @journal
   for at, guess in @guesses { entries.push(Entry { call: @final_calls[at], guess }) }
@@ -145,7 +147,8 @@ pub fn Hunt.sing(edit self, call: Tune) {
     calls_in(@journal).has(call)
   }
 
-  claim @journal.starts_with(old @journal)
+  claim @journal == old @journal
+    or (not old calls_in(@journal).has(call) and @journal == old @journal + [Entry { call }])
 
   if @stage() != :calling or call.is_empty() or call.size > longest_call { return }
   if not calls_in(@journal).has(call) { @journal.push(Entry { call }) }
@@ -175,7 +178,7 @@ pub fn Hunt.predict(edit self, call: Tune, guess: Tune) -> ignorable Bool {
         and @final_calls == old @final_calls
         and @stage() == if old @right_so_far() == 2 { :won } else { :coaxing }
     } else {
-      @stage() == :calling and @journal.starts_with(old @entries()) and calls_in(@journal).has(call)
+      @stage() == :calling and @journal == old @entries() + [Entry { call, guess }]
     }
   }
 

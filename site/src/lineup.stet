@@ -18,13 +18,27 @@ pub fn with_trick_count(count: Int) -> List<Chain> {
 
 // The jackalopes that know as many tricks as this one, and would have given the same replies.
 pub fn suspects(secret: Chain, calls: [Tune]) -> List<Chain> {
+  claim every suspect: Chain {
+    result.has(suspect)
+      == (with_trick_count(secret.size).has(suspect) and fits(suspect, secret, calls))
+  }
+
   var remaining = with_trick_count(secret.size)
-  for call in calls {
+  for at, call in calls {
+    invariant every suspect: Chain {
+      remaining.has(suspect)
+        == (with_trick_count(secret.size).has(suspect) and fits(suspect, secret, calls[..at]))
+    }
+
     heard = reply(secret, call)
     remaining.retain(suspect => reply(suspect, call) == heard)
   }
 
   remaining
+}
+
+spec fn fits(suspect: Chain, secret: Chain, calls: [Tune]) -> Bool {
+  every call in calls { reply(suspect, call) == reply(secret, call) }
 }
 
 fn distinct_chains() -> List<Chain> {

@@ -5,6 +5,10 @@ type Call = List<Note> where 1 <= it.size <= longest_call
 
 expect [1, 2, 3].map(count => with_trick_count(count).size) == [12, 96, 618]
 
+test "no jackalope uses a trick twice" {
+  expect jackalopes.all(secret => Set.of(secret).size == secret.size)
+}
+
 test "a lone fa rules out little, and a well-chosen call settles the matter" {
   // Only Uphill, Horse Trade and Howl would have changed it.
   expect suspects([:backtrack], [notes("4")]).size == 9

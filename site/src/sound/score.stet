@@ -24,6 +24,16 @@ pub fn hertz_of(step: Step) -> F64 { middle_c * 2.0.pow(F64(major_scale[step - 1
 fn length_of(tune: [Note]) -> Duration { beat * tune.sum(note => Int(note.beats)) }
 
 pub fn solo(voice: Voice, tune: [Note], start: Duration = 0s) -> List<Cue> {
+  // Each note gets one cue, which lasts as long as its beats, and begins after the beats before it.
+  claim result.size == tune.size
+  claim every at, cue in result {
+    cue.voice == voice and cue.place == at and cue.length.ms() == 300 * tune[at].beats
+  }
+
+  claim every at, cue in result {
+    cue.start == start + 300ms * tune[..at].sum(note => Int(note.beats))
+  }
+
   List.filled_by(tune.size, place => Cue {
     voice,
     place,
