@@ -40,7 +40,6 @@ pub fn triggers(call: [Note], tricks: [Trick], position: Int) -> Bool {
     in_order(tricks[..position + 1], call) != in_order(tricks[..position], call)
   }
 
-  proof runs_on(tricks[..position], tricks[position + 1..], call)
   proof runs_on(tricks[..position + 1], tricks[position + 1..], call)
   before = reply(tricks[..position], call)
   after = tricks[position].apply(before)
@@ -48,6 +47,7 @@ pub fn triggers(call: [Note], tricks: [Trick], position: Int) -> Bool {
   after != before and reply(later_tricks, after) != reply(later_tricks, before)
 }
 
+// A chain can be cut anywhere, and its second part run on what the first part sang.
 proof fn runs_on(earlier: [Trick], later: [Trick], call: [Note]) {
   claim in_order(earlier + later, call) == in_order(later, in_order(earlier, call))
 

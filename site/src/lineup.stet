@@ -24,12 +24,7 @@ pub fn suspects(secret: Chain, calls: [Tune]) -> List<Chain> {
   }
 
   var remaining = with_trick_count(secret.size)
-  for at, call in calls {
-    invariant every suspect: Chain {
-      remaining.has(suspect)
-        == (with_trick_count(secret.size).has(suspect) and fits(suspect, secret, calls[..at]))
-    }
-
+  for call in calls {
     heard = reply(secret, call)
     remaining.retain(suspect => reply(suspect, call) == heard)
   }

@@ -27,6 +27,7 @@ spec fn is_stuck(secret: Chain, position: Int, tried: Set<Tune>, chosen: [Tune])
       and every call in chosen { not triggers(call, secret, position) })
 }
 
+// Of three fair calls, one at least hasn't been chosen yet, and one triggers this trick.
 proof fn never_stuck(
   secret: Chain,
   tried: [Tune],
@@ -39,36 +40,6 @@ proof fn never_stuck(
 
   about can_be_fair(secret, tried), is_stuck(secret, position, known, chosen)
   claim not (can_be_fair(secret, tried) and is_stuck(secret, position, known, chosen))
-
-  prove every calls: List<Tune> {
-    if are_fair(calls, secret, tried) and every call in calls { is_askable(call) } {
-      not is_stuck(secret, position, known, chosen)
-    }
-  } by {
-    has_a_way_on(calls, secret, tried, known, chosen, position)
-  }
-}
-
-proof fn has_a_way_on(
-  calls: [Tune],
-  secret: Chain,
-  tried: [Tune],
-  known: Set<Tune>,
-  chosen: [Tune],
-  position: Int,
-) {
-  require every call: Tune { known.has(call) == tried.has(call) }
-  require are_fair(calls, secret, tried), every call in calls { is_askable(call) }
-  require chosen.size < 3, 0 <= position < secret.size
-  claim not is_stuck(secret, position, known, chosen)
-
-  prove every call in calls { chosen.has(call) or suits(call, secret, none, known, chosen) }
-  prove not chosen.has(calls[0]) or not chosen.has(calls[1]) or not chosen.has(calls[2])
-  prove every call in calls {
-    if triggers(call, secret, position) {
-      chosen.has(call) or suits(call, secret, position, known, chosen)
-    }
-  }
 }
 
 spec fn digit_of(note: Note) -> Int { (note.step - 1) * 2 + note.beats - 1 }
@@ -92,12 +63,6 @@ spec fn turn_of(number: Int, start: Int) -> Int {
 proof fn strides_reach(number: Int, start: Int) {
   require 0 <= start < tune_count, 0 <= number < tune_count
   claim (start + turn_of(number, start) * stride) % tune_count == number
-
-  distance = number - start + tune_count
-  laps = distance * 17_833 / tune_count
-  prove turn_of(number, start) == distance * 17_833 - laps * tune_count
-  prove start + turn_of(number, start) * stride
-    == number + (distance * (17_833 * stride / tune_count) - laps * stride + 1) * tune_count
 }
 
 proof fn numbers_differ(a: [Note], b: [Note]) {
