@@ -124,6 +124,17 @@ test "a round that the first release saved goes on" {
   expect final_call(tab) == notes("7 5- 6- 3") and newest_reply(tab) == "Reply: long sol, mi, do"
 }
 
+test "the player is told if there are no fair calls to ask" {
+  tab = open_tab("/")
+  helpers.sing(tab, "1 2")
+  text = tab.stored(:local, "jackalope.travels") else panic("the hunt was saved")
+
+  // No canyon has this jackalope, whose second trick always hides its first.
+  tab.store(:local, "jackalope.travels", text.replace(`"backtrack"`, `"hiccup","tight_lip"`))
+  tab.click("Coax it out")
+  expect tab.screen().contains("tried every call") and tab.is_visible("Your call")
+}
+
 test "a hunt can be won even if the browser won't save it" {
   tab = open_tab("/")
   tab.set_storage_full(true)

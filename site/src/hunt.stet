@@ -123,7 +123,14 @@ pub fn Hunt.reply_to(self, call: Tune) -> Tune? {
 }
 
 pub fn Hunt.is_miss(self, entry: Entry) -> Bool {
-  entry.guess is some(guess) and guess != reply(@secret, entry.call)
+  claim if @entries().has(entry) {
+    result == (entry.guess is some(guess) and guess != reply(@secret, entry.call))
+  }
+
+  // A made-up entry can't be used to check a prediction before it's made.
+  claim if result { @has_tried(entry.call) }
+
+  entry.guess is some(guess) and @reply_to(entry.call) is some(answer) and guess != answer
 }
 
 // The tricks that have been given away, from the start of the chain.
@@ -213,8 +220,7 @@ pub fn Hunt.start_over(edit self) {
   self = Hunt { secret: @secret, earlier_calls: @earlier_calls + answered }
 }
 
-// This is only here to be proved: a player who knows the tricks wins a round in three predictions,
-// and no sooner.
+// This is only here to be proved: a player who knows the tricks wins a round in three predictions.
 pub fn is_won_by_three_right_predictions(take hunt: Hunt) -> Bool {
   require hunt.stage() == :coaxing and hunt.right_so_far() == 0
   claim result

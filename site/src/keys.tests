@@ -41,6 +41,17 @@ test "a prediction can be typed, and notes typed over its verdict go nowhere" {
   expect tab.is_visible("Final call 2 of 3") and tab.count(css(".column")) == 0
 }
 
+test "R sings the final call again, and not its reply" {
+  tab = open_tab("/")
+  tab.click("Try do, mi, sol")
+  tab.click("Coax it out")
+  plays = Speaker.play.calls.size
+  tab.press("r")
+  expect Speaker.play.calls.size == plays + 1
+  cues = Speaker.play.calls[plays].args.cues
+  expect cues.size == 4 and cues.all(cue => cue.voice == :cowhand)
+}
+
 test "the help lists the keys, which rest while it's open" {
   tab = open_tab("/")
   tab.click("How to play")
