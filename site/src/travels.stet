@@ -26,7 +26,11 @@ pub Travels is Json
 pub fn Travels.new() -> Travels { Travels {} }
 
 pub fn Travels.visit(self, place: Canyon) -> Visit {
-  claim if @visits.get(place.number) is some(saved) { result == saved } else { not result.has_progress() }
+  claim if @visits.get(place.number) is some(saved) {
+    result == saved
+  } else {
+    not result.has_progress()
+  }
 
   @visits.get(place.number) else Visit { hunt: place.new_hunt() }
 }
