@@ -17,14 +17,15 @@ import ./views/victory { Victory }
 
 with Speaker = WebAudio {}
 
-// These cover every handler, action and task. The jackalope only sings a reply that the hunt in
-// progress has just given for that call, and a hunt gives none for a call that it hasn't answered.
+// These cover every handler, action and task. The jackalope only sings a reply that a hunt has
+// just given for that call, and a hunt gives none for a call that it hasn't answered.
 claim before playback.perform(call, sung) {
-  sung.is_empty() or any game.reply_to(asked) returned answer { asked == call and answer == sung }
+  sung.is_empty()
+    or any Hunt.reply_to(_, asked) returned answer { asked == call and answer == sung }
 }
 
 claim before playback.answer(call, sung, _) {
-  any game.reply_to(asked) returned answer { asked == call and answer == sung }
+  any Hunt.reply_to(_, asked) returned answer { asked == call and answer == sung }
 }
 
 // Nothing gets at the secret by playing a spare copy of the hunt, apart from these moves.
