@@ -109,6 +109,27 @@ test "a save that's damaged, or that claims a win with wrong predictions, is set
   expect tab.is_visible("Try do, mi, sol")
 }
 
+test "a hunt that can't be read takes no other canyon with it, and the player is told" {
+  tab = open_tab("/")
+  helpers.sing(tab, "1 2")
+  helpers.coax_out(tab, [:backtrack])
+  tab.click("Ride on")
+  helpers.sing(tab, "1 2")
+  text = tab.stored(:local, "jackalope.travels") else panic("the hunt was saved")
+
+  // A later release, with a thirteenth trick, could have written this.
+  damaged = text.replace("hiccup", "moonwalk")
+  tab.store(:local, "jackalope.travels", damaged)
+  tab.visit("/?canyon=1")
+  expect tab.is_visible("You coaxed it out!") and tab.screen().contains("couldn’t be read")
+
+  tab.click("Ride on")
+  helpers.sing(tab, "3")
+  tab.visit("/?canyon=1")
+  expect tab.is_visible("You coaxed it out!") and not tab.screen().contains("couldn’t be read")
+  expect tab.stored_keys(:local).any(key => tab.stored(:local, key) == damaged)
+}
+
 const first_release_save = `{"last_canyon":1,"visits":[[1,{"hunt":{"secret":["backtrack"],`
   + `"journal":[{"call":[{"step":1,"beats":1},{"step":3,"beats":1},{"step":5,"beats":2}]}],`
   + `"final_calls":[`
