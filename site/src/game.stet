@@ -12,7 +12,7 @@ import ./tune { Tune }
 
 pub data Verdict { call: Tune, guess: Tune, answer: Tune }
 
-live saved = storage.slot("jackalope.travels", Travels())
+live saved = storage.slot("jackalope.travels", Travels(), from_text: travels.read_save)
 pub live progress = @saved.value
 
 // This is read once, so that playing in another tab doesn't move this one.

@@ -25,6 +25,8 @@ pub Travels is Json
 
 pub fn Travels.new() -> Travels { Travels {} }
 
+pub fn read_save(text: Str) -> Travels? { json.try_decode<Travels>(text) }
+
 pub fn Travels.visit(self, place: Canyon) -> Visit {
   claim if @visits.get(place.number) is some(saved) {
     result == saved
