@@ -1,4 +1,5 @@
 // The canyon that the player is in, and their hunt there.
+import json
 import router
 import storage
 import extra/sortable
@@ -12,7 +13,9 @@ import ./tune { Tune }
 
 pub data Verdict { call: Tune, guess: Tune, answer: Tune }
 
-live saved = storage.slot("jackalope.travels", Travels(), from_text: travels.read_save)
+const save_key = "jackalope.travels"
+
+live saved = storage.slot(save_key, Travels(), from_text: travels.read_save)
 pub live progress = @saved.value
 
 // This is read once, so that playing in another tab doesn't move this one.
@@ -27,6 +30,14 @@ pub live question = @current.question()
 
 // The latest prediction, until the player has looked it over.
 pub var verdict: Verdict? = none
+
+task report_damage {
+  text = Storage.get(:local, save_key) else return
+  if json.try_decode<Travels>(text) is none {
+    notice = "Some of your saved game couldn’t be read, so those canyons start afresh."
+    toasts.show(notice, kind: :warning, duration: 0s)
+  }
+}
 
 task arrive {
   restart on @here.number

@@ -25,7 +25,22 @@ pub Travels is Json
 
 pub fn Travels.new() -> Travels { Travels {} }
 
-pub fn read_save(text: Str) -> Travels? { json.try_decode<Travels>(text) }
+// A visit that can't be read is left out, so that it doesn't cost the player their other canyons.
+pub fn read_save(text: Str) -> Travels? {
+  if json.try_decode<Travels>(text) is some(whole) { return whole }
+  readable_part(text) catch _ { none }
+}
+
+fn readable_part(text: Str) -> Travels {
+  saved = json.parse(text)
+  var visits = Map<Int, Visit>()
+  for pair in saved.at("visits").items() {
+    (number, visit) = pair.decode<(Int, Visit)>() catch _ { continue }
+    visits[number] = visit
+  }
+
+  Travels { last_canyon: saved.at("last_canyon").decode<Number>() catch _ { 1 }, visits }
+}
 
 pub fn Travels.visit(self, place: Canyon) -> Visit {
   claim if @visits.get(place.number) is some(saved) {
