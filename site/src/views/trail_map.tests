@@ -47,6 +47,17 @@ test "leaving takes no song or verdict along, and Back returns to the hunt" {
   expect tab.is_visible("Echo Gulch · 1 secret trick") and journal_size(tab) == 2
 }
 
+test "Back returns to a half-played random canyon, even after a reload" {
+  tab = open_tab("/?canyon=1001")
+  sing(tab, "1 2")
+  tab.visit("/")
+  choose(tab, css(".stop:nth-child(4)"))
+  sing(tab, "3")
+  tab.reload()
+  tab.back()
+  expect tab.is_visible("Whistling Gulch · 3 secret tricks") and journal_size(tab) == 1
+}
+
 test "a random canyon has the tricks that were asked for" {
   tab = open_tab("/")
   choose(tab, "2 tricks")
