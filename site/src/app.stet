@@ -1,3 +1,4 @@
+import router
 import widgets/dialog { ConfirmDialog }
 import widgets/toasts { ToastList }
 import widgets/tooltips { Tooltips }
@@ -37,6 +38,10 @@ claim never uses Hunt.start_over except [Travels.start_over]
 // A hint costs a star, and starting over erases a journal, so each waits for a yes.
 claim before game.take_hint() { dialog.confirm returned true }
 claim before Travels.start_over(_, _) { dialog.confirm returned true }
+
+// A bare address means whichever canyon was played last, so it's made to name its own before it's
+// left. Otherwise Back couldn't find a canyon that isn't on the map.
+claim before router.push(_) { router.replace called }
 
 view Page() {
   <main class="light" on.keydown={keys.press(event)}>

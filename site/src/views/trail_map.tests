@@ -58,6 +58,26 @@ test "Back returns to a half-played random canyon, even after a reload" {
   expect tab.is_visible("Whistling Gulch · 3 secret tricks") and journal_size(tab) == 1
 }
 
+test "however a canyon is reached and left, Back retraces the ride" {
+  tab = open_tab(each("/", "/?canyon=moon", "/?canyon=1"))
+  sing(tab, "1 2")
+  way_out = each("Ride on", "2 tricks", "Today’s canyon", css(".stop:nth-child(4)"))
+  if way_out == "Ride on" {
+    coax_out(tab, [:backtrack])
+    tab.click(way_out)
+  } else {
+    choose(tab, way_out)
+  }
+
+  sing(tab, "3")
+  reached = tab.texts(css("hgroup p"))
+  tab.reload()
+  tab.back()
+  expect tab.is_visible("Echo Gulch · 1 secret trick")
+  tab.forward()
+  expect tab.texts(css("hgroup p")) == reached
+}
+
 test "a random canyon has the tricks that were asked for" {
   tab = open_tab("/")
   choose(tab, "2 tricks")
