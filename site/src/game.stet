@@ -51,7 +51,10 @@ fn number_in_address() -> Number? {
   Number.of(try written.to_int())
 }
 
-pub fn ride_to(number: Number) { router.push("?canyon={number}") }
+pub fn ride_to(number: Number) {
+  router.replace("?canyon={@here.number}")
+  router.push("?canyon={number}")
+}
 
 pub fn ride_anywhere(trick_count: Int) {
   ride_to(canyon.wild_number(trick_count, u16(Random.below(30_000))))

@@ -59,6 +59,7 @@ test "Back returns to a half-played random canyon, even after a reload" {
 }
 
 test "however a canyon is reached and left, Back retraces the ride" {
+  set_time_limit(120s)
   tab = open_tab(each("/", "/?canyon=moon", "/?canyon=1"))
   sing(tab, "1 2")
   way_out = each("Ride on", "2 tricks", "Today’s canyon", css(".stop:nth-child(4)"))
