@@ -25,6 +25,16 @@ test "Enter presses the button that has the focus, until a note is typed" {
   expect newest_reply(tab) == "Reply: sol, fa"
 }
 
+test "Enter sings a half-made call after backing off" {
+  tab = open_tab("/")
+  tab.click("Try do, mi, sol")
+  for key in ["3", "4"] { tab.press(key) }
+  tab.press_in("Coax it out", "enter")
+  tab.press_in("Back off", "enter")
+  tab.press("enter")
+  expect newest_reply(tab) == "Reply: fa, mi"
+}
+
 test "a prediction can be typed, and notes typed over its verdict go nowhere" {
   tab = open_tab("/")
   tab.click("Try do, mi, sol")
