@@ -35,6 +35,30 @@ test "Enter sings a half-made call after backing off" {
   expect newest_reply(tab) == "Reply: fa, mi"
 }
 
+test "Enter sings from every panel that can hold the focus" {
+  tab = open_tab("/")
+  tab.click("Try do, mi, sol")
+  panels = [".turn", "#composer", ".hunch", ".journal"]
+  expect tab.count(css("main [tabindex='-1']")) == panels.size
+  for at, panel in panels {
+    tab.press("{at + 1}")
+    tab.press_in(css(panel), "enter")
+    expect journal_size(tab) == at + 2
+  }
+}
+
+test "an Enter that's held on a button doesn't go on to sing" {
+  tab = open_tab("/")
+  tab.click("Try do, mi, sol")
+  tab.press("3")
+  tab.click("Coax it out")
+  tab.focus("Back off")
+  tab.key_down("enter")
+  tab.key_repeat("enter")
+  tab.key_up("enter")
+  expect tab.is_visible("1 of 6 notes") and journal_size(tab) == 1
+}
+
 test "a prediction can be typed, and notes typed over its verdict go nowhere" {
   tab = open_tab("/")
   tab.click("Try do, mi, sol")
