@@ -1,4 +1,5 @@
 // The keyboard's shortcuts.
+import browser
 import widgets/shortcuts { Command, Listener }
 import ./draft
 import ./game
@@ -22,8 +23,8 @@ fn note_command(step: Step) -> Command<Shortcut> {
 }
 
 pub fn press(event: KeyEvent) {
-  // A button that has the focus keeps its Enter.
-  if event.key == "Enter" and not event.target_is_self { return }
+  // A control that has the focus keeps its Enter, even if it's held until the control has gone.
+  if event.key == "Enter" and (event.repeat or is_control_focused()) { return }
   shortcut = @listener.press(event, @commands) else return
   last = draft.notes.size - 1
   match shortcut {
@@ -38,6 +39,11 @@ pub fn press(event: KeyEvent) {
 
   // With the focus on the grid, Enter sends the tune, whichever button was clicked last.
   if draft.is_open and shortcut is :add(_) | :hold | :erase { Window.focus("composer") }
+}
+
+// A panel can hold the focus too, but Tab doesn't stop there.
+fn is_control_focused() -> Bool {
+  document.active_element is some(focused) and focused.tab_index >= 0
 }
 
 fn replay() {

@@ -7,17 +7,7 @@ import ../tune { Note, scale_size, step_name }
 pub view Composer() {
   live is_full = draft.notes.size >= draft.room
 
-  <div
-    id="composer"
-    class="composer"
-    tabindex="-1"
-    on.keydown.enter={
-      if event.target_is_self {
-        event.prevent_default()
-        draft.send()
-      }
-    }
-  >
+  <div id="composer" class="composer" tabindex="-1">
     <div class="keys">
       for step in reverse 1..=scale_size {
         <button
