@@ -86,6 +86,12 @@ test "R sings the final call again, and not its reply" {
   expect cues.size == 4 and cues.all(cue => cue.voice == :cowhand)
 }
 
+test "R sings a repeated call again, and not the journal's newest" {
+  tab = open_tab("/")
+  for key in ["1", "enter", "5", "enter", "1", "enter", "r"] { tab.press(key) }
+  expect tab.texts(css(".song .note")) == ["1", "1"]
+}
+
 test "the help lists the keys, which rest while it's open" {
   tab = open_tab("/")
   tab.click("How to play")
