@@ -1,5 +1,5 @@
 import test_tabs { css, open_tab }
-import ./helpers { Silence, final_call, journal_size, newest_reply }
+import ./helpers { Silence, final_call, journal_size, newest_reply, sing }
 import ./sound/speaker { Speaker }
 
 with test_tabs, Speaker = Silence {}
@@ -90,6 +90,30 @@ test "R sings a repeated call again, and not the journal's newest" {
   tab = open_tab("/")
   for key in ["1", "enter", "5", "enter", "1", "enter", "r"] { tab.press(key) }
   expect tab.texts(css(".song .note")) == ["1", "1"]
+}
+
+test "however a call came to be heard, R plays the same sounds" {
+  tab = open_tab("/")
+  for call in ["1 2", "3 4"] { sing(tab, call) }
+  match each("new", "repeated", "journal", "final") {
+    "new" => sing(tab, "5 6")
+    "repeated" => sing(tab, "1 2")
+    "journal" => tab.click("Hear call 1 again")
+    else => tab.click("Coax it out")
+  }
+
+  plays = Speaker.play.calls.size
+  tab.press("r")
+  expect Speaker.play.calls.size == plays + 1
+  expect Speaker.play.calls[plays].args.cues == Speaker.play.calls[plays - 1].args.cues
+}
+
+test "with nothing heard since a reload, R plays the journal's newest call" {
+  tab = open_tab("/")
+  for call in ["1", "5"] { sing(tab, call) }
+  tab.reload()
+  tab.press("r")
+  expect tab.texts(css(".song .note")) == ["5", "5"]
 }
 
 test "the help lists the keys, which rest while it's open" {
