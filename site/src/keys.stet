@@ -49,6 +49,8 @@ fn is_control_focused() -> Bool {
 fn replay() {
   if draft.is_open and game.question is not none {
     game.play_question()
+  } else if game.reply_to(playback.duet.call) is not none {
+    game.replay(playback.duet.call)
   } else if game.entries.last() is some(entry) {
     game.replay(entry.call)
   }
