@@ -43,6 +43,16 @@ test "two tabs share one hunt, so a second tab can't try out a final call" {
   expect not second.is_visible("Sing it") and final_call(second) == final_call(first)
 }
 
+test "a verdict doesn't promise a next call once another tab has ended the round" {
+  (first, second) = (open_tab("/"), open_tab("/"))
+  helpers.sing(first, "1 2")
+  first.click("Coax it out")
+  helpers.predict(first, final_call(first).reversed())
+  expect first.is_visible("Note for note!")
+  helpers.predict(second, notes("1"))
+  expect first.texts(css(".turn h2")) == ["Your call"]
+}
+
 // Opens a tab on the same game, has `play` move on in it, and gives `tab` the new save without
 // telling it, as happens to a tab that the browser has frozen. Returns the other tab.
 fn play_behind_its_back(tab: BrowserTab, play: fn(BrowserTab)) -> BrowserTab {
