@@ -53,6 +53,49 @@ test "a verdict doesn't promise a next call once another tab has ended the round
   expect first.texts(css(".turn h2")) == ["Your call"]
 }
 
+type Move = predict | back_off | sing | coax | start_over | suspect | play_elsewhere
+
+test "a verdict stays just as long as no other tab moves its hunt on" {
+  set_time_limit(120s)
+  (was_right, move) = each(
+    (true, Move.predict),
+    (true, Move.back_off),
+    (true, Move.suspect),
+    (true, Move.play_elsewhere),
+    (false, Move.sing),
+    (false, Move.coax),
+    (false, Move.start_over),
+  )
+
+  (first, second) = (open_tab("/"), open_tab("/"))
+  helpers.sing(first, "1 2")
+  first.click("Coax it out")
+  helpers.predict(first, if was_right { final_call(first).reversed() } else { notes("1") })
+  shown = first.texts(css(".turn"))
+  match move {
+    :predict => helpers.predict(second, final_call(second).reversed())
+    :back_off => second.click("Back off")
+    :sing => helpers.sing(second, "3")
+    :coax => second.click("Coax it out")
+    :start_over => for button in ["Canyons", "Start Echo Gulch over", "Start over"] {
+      second.click(button)
+    }
+    :suspect => second.click("Suspect Howl")
+    :play_elsewhere => {
+      second.visit("/?canyon=2")
+      helpers.sing(second, "3")
+    }
+  }
+
+  expected = if move is :suspect | :play_elsewhere {
+    shown
+  } else {
+    open_tab("/").texts(css(".turn"))
+  }
+
+  expect first.texts(css(".turn")) == expected
+}
+
 // Opens a tab on the same game, has `play` move on in it, and gives `tab` the new save without
 // telling it, as happens to a tab that the browser has frozen. Returns the other tab.
 fn play_behind_its_back(tab: BrowserTab, play: fn(BrowserTab)) -> BrowserTab {
