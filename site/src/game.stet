@@ -11,7 +11,8 @@ import ./travels { Travels, Visit }
 import ./tricks { Trick }
 import ./tune { Tune }
 
-pub data Verdict { call: Tune, guess: Tune, answer: Tune }
+// The last two fields say how the prediction left the hunt.
+pub data Verdict { call: Tune, guess: Tune, answer: Tune, entry_count: Int, next_call: Tune? }
 
 const save_key = "jackalope.travels"
 
@@ -30,6 +31,14 @@ pub live question = @current.question()
 
 // The latest prediction, until the player has looked it over.
 pub var verdict: Verdict? = none
+
+// Another tab may move the hunt on while a verdict is showing here.
+task drop_stale_verdict {
+  run while @verdict is some(shown)
+    and (shown.entry_count != @entries.size or shown.next_call != @question)
+
+  @verdict = none
+}
 
 task report_damage {
   text = Storage.get(:local, save_key) else return
@@ -138,7 +147,9 @@ pub fn predict(guess: Tune) {
   answer = reply_to(call) else panic("a call is answered once it's been predicted")
   has_won = @current.stage() == :won
   playback.answer(call, answer, has_encore: has_won)
-  if not has_won { @verdict = Verdict { call, guess, answer } }
+  if not has_won {
+    @verdict = Verdict { call, guess, answer, entry_count: @entries.size, next_call: @question }
+  }
 }
 
 pub fn leave_verdict() {
