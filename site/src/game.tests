@@ -120,6 +120,15 @@ test "a tab that missed the start of a round can't try out its final call" {
   expect yodels_played() == 1 and tab.texts(css(".song.jackalope .note")) == ["2", "1"]
 }
 
+test "a call that came too late is still in the grid after the round" {
+  tab = open_tab("/")
+  helpers.sing(tab, "1 2")
+  _ = play_behind_its_back(tab, it => it.click("Coax it out"))
+  helpers.sing(tab, "3 4 5")
+  tab.click("Back off")
+  expect tab.is_visible("3 of 6 notes")
+}
+
 test "a tab that missed the end of a round isn't told the reply to its old final call" {
   tab = open_tab("/")
   helpers.sing(tab, "1 2")
