@@ -129,6 +129,26 @@ test "a call that came too late is still in the grid after the round" {
   expect tab.is_visible("3 of 6 notes")
 }
 
+test "whatever a tab has missed, a call that's sent ends up in the journal or stays in the grid" {
+  tab = open_tab("/")
+  helpers.sing(tab, "1 2")
+  missed = each("call", "round", "win")
+  _ = play_behind_its_back(tab, it => match missed {
+    "call" => helpers.sing(it, "7")
+    "round" => it.click("Coax it out")
+    else => helpers.coax_out(it, [:backtrack])
+  })
+
+  helpers.sing(tab, "3 4 5")
+  was_sung = newest_reply(tab) == "Reply: sol, fa, mi"
+  expect was_sung == (missed == "call")
+
+  // The grid goes along to another canyon, where it can be seen.
+  tab.click("Canyons")
+  tab.click(css(".stop:nth-child(2)"))
+  expect tab.count(css(".column")) == if was_sung { 0 } else { 3 }
+}
+
 test "a tab that missed the end of a round isn't told the reply to its old final call" {
   tab = open_tab("/")
   helpers.sing(tab, "1 2")
