@@ -45,6 +45,13 @@ pub fn remove(at: Int) {
 pub fn send() {
   tune: Tune = @notes
   if tune.is_empty() { return }
-  set([])
-  if @is_guess { game.predict(tune) } else { game.sing(tune) }
+  if @is_guess {
+    @guess = []
+    game.predict(tune)
+  } else {
+    game.sing(tune)
+
+    // The call is kept if it came too late, after another tab had started a round.
+    if game.reply_to(tune) is not none { @call = [] }
+  }
 }
