@@ -1,4 +1,4 @@
-import test_tabs { css, open_tab }
+import test_tabs { css, open_tab, role, wait }
 import ../helpers { Silence, journal_size, newest_reply, sing }
 import ../sound/speaker { Speaker }
 
@@ -41,4 +41,12 @@ test "an earlier call can be varied" {
   tab.click("Note 1: sol")
   tab.click("Sing it")
   expect journal_size(tab) == 3 and newest_reply(tab) == "Reply: mi, long re, sol"
+}
+
+test "the keyboard can find out what par is for" {
+  tab = open_tab("/")
+  tab.focus("Add do")
+  tab.press("tab")
+  wait(1s)
+  expect tab.texts(role(:tooltip)) == ["Sing all you like. Staying within par earns a star."]
 }
