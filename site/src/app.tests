@@ -1,5 +1,6 @@
 import test_tabs { css, open_tab }
-import ./helpers { Silence, sing }
+import ./helpers { Silence, coax_out, predict, sing }
+import ./tune { notes }
 
 with test_tabs, Speaker = Silence {}
 
@@ -13,6 +14,23 @@ test "the page fits a phone, a tablet and a laptop, even with a very long reply"
     expect not tab.overflows_horizontally(css("html"))
     expect not tab.overflows_horizontally(css(".question"))
   }
+}
+
+test "on every screen, each tooltip is on something that the keyboard can reach" {
+  tab = open_tab("/")
+  mouse_only = css("[data-tip]:not(button, [tabindex='0'])")
+  expect tab.count(css("[data-tip]")) > 0
+  always(
+    () => tab.count(mouse_only) == 0,
+    () => {
+      sing(tab, "1 2")
+      for button in ["Suspect Howl", "Get a hint", "Ask her", "Coax it out"] { tab.click(button) }
+      predict(tab, notes("1"))
+      tab.click("Keep listening")
+      coax_out(tab, [:backtrack])
+      for button in ["Canyons", "Close", "How to play"] { tab.click(button) }
+    },
+  )
 }
 
 test "nothing that's clicked or typed at random breaks the page" {
