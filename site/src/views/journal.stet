@@ -21,7 +21,7 @@ pub view Journal() {
   <section class="panel journal" aria-label="Journal" tabindex="-1">
     <header>
       <h2>"Journal"</h2>
-      <p class="aside" data-tip="Sing all you like. Staying within par earns a star.">
+      <p class="aside" tabindex="0" data-tip="Sing all you like. Staying within par earns a star.">
         "{stars.calls_used(game.current).with_noun("call", "calls")} · par {stars.par(game.current)}"
       </p>
     </header>
