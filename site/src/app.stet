@@ -35,6 +35,10 @@ claim never uses Hunt.predict except [game.predict]
 claim never uses Hunt.take_hint except [game.take_hint]
 claim never uses Hunt.start_over except [Travels.start_over]
 
+// Nothing forgets a hunt's calls by putting a new hunt in its place, or by beginning a new save.
+claim never uses Hunt.new except [Travels.visit]
+claim never uses Travels.new except [game.saved]
+
 // A hint costs a star, and starting over erases a journal, so each waits for a yes.
 claim before game.take_hint() { dialog.confirm returned true }
 claim before Travels.start_over(_, _) { dialog.confirm returned true }
