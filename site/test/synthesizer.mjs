@@ -1,6 +1,7 @@
 #!/usr/bin/env node
 // Listens to the built page. It records calls and their replies in Echo Gulch, whose jackalope
-// sings backward, and measures each note's pitch, start and length from the samples.
+// sings backward, and measures each note's pitch, start and length from the samples. Then it
+// records the encore.
 import assert from "node:assert/strict";
 import { record } from "./synthesizer/record.mjs";
 
@@ -60,6 +61,18 @@ function expectNear(what, measured, expected, tolerance) {
   assert(Math.abs(measured - expected) <= tolerance, `${what} is ${measured}, and not ${expected}`);
 }
 
+function strongestPitch(wave, rate) {
+  const strengths = scaleHertz.map((hertz) => strengthOf(hertz, wave, rate));
+  return scaleHertz[strengths.indexOf(Math.max(...strengths))];
+}
+
+function expectGoodVolume(what, channels) {
+  for (const channel of channels) {
+    const peak = channel.reduce((most, sample) => Math.max(most, Math.abs(sample)), 0);
+    assert(0.1 < peak && peak < 1, `${what}: a peak of ${peak} is too faint, or clips`);
+  }
+}
+
 const mix = ([left, right]) => left.map((sample, at) => sample + right[at]);
 
 for (const { call, rate } of takes) {
@@ -85,13 +98,22 @@ for (const { call, rate } of takes) {
     const cents = 1200 * Math.log2(pitchOf(dry.subarray(settled, to), rate) / note.hertz);
     expectNear(`${name}'s error in cents`, cents, 0, 10);
 
-    const strengths = scaleHertz.map((hertz) => strengthOf(hertz, ringing.subarray(settled, to), rate));
-    const strongest = scaleHertz[strengths.indexOf(Math.max(...strengths))];
+    const strongest = strongestPitch(ringing.subarray(settled, to), rate);
     assert.equal(strongest, note.hertz, `${name} is drowned by the ring of another`);
   }
 
-  for (const channel of channels) {
-    const peak = channel.reduce((most, sample) => Math.max(most, Math.abs(sample)), 0);
-    assert(0.1 < peak && peak < 1, `${call}: a peak of ${peak} is too faint, or clips`);
-  }
+  expectGoodVolume(call, channels);
 }
+
+// The guitar rings on between the encore's notes, so each is looked for on its own beat.
+const rate = 48_000;
+const channels = await record({ rate, ring: true });
+const encore = mix(channels);
+const origin = findNotes(encore, rate)[0].from;
+for (const [beat, step] of [1, 5, 3, 5, 1, 6, 4, 6, 2, 7, 5, 2, 1, 1].entries()) {
+  const [from, to] = [80, beatMs].map((ms) => origin + ((beat * beatMs + ms) * rate) / 1000);
+  const strongest = strongestPitch(encore.subarray(from, to), rate);
+  assert.equal(strongest, scaleHertz[step - 1], `the pitch on beat ${beat + 1} of the encore`);
+}
+
+expectGoodVolume("the encore", channels);

@@ -1,5 +1,5 @@
-// This runs in the built page, ahead of its own script. It sings the call that the address names,
-// renders what the page sends to the loudspeaker, and posts the samples back.
+// This runs in the built page, ahead of its own script. It sings the call that the address names, or
+// else wins the encore, renders what the page sends to the loudspeaker, and posts the samples back.
 const query = new URLSearchParams(location.search);
 const sampleRate = Number(query.get("rate"));
 const stepNames = ["do", "re", "mi", "fa", "sol", "la", "ti"];
@@ -36,16 +36,38 @@ async function click(label) {
   (await until(() => [...document.querySelectorAll("button")].find(isWanted))).click();
 }
 
-async function singAndRender() {
-  // The offline clock stands still, so notes that sounded as they were tapped in would pile up.
-  await click("Mute");
-  for (const [at, word] of query.get("call").split(" ").entries()) {
+async function tapIn(words) {
+  for (const [at, word] of words.entries()) {
     await click(`Add ${stepNames[word[0] - 1]}`);
     if (word.endsWith("-")) await click(`Hold note ${at + 1}`);
   }
+}
 
+async function sing(call) {
+  await tapIn(call.split(" "));
   await click("Mute");
   await click("Sing it");
+}
+
+// The sound comes back on during the last reply, so that only the encore is heard.
+async function win() {
+  await click("Try do, mi, sol");
+  for (const button of ["Coax it out", "Next call", "Next call"]) {
+    await click(button);
+    const chart = await until(() => document.querySelector(".question .chart"));
+    const spoken = chart.ariaLabel.matchAll(/[:,] (long )?(\w+)/g);
+    const words = [...spoken].map(([, long, name]) => `${stepNames.indexOf(name) + 1}${long ? "-" : ""}`);
+    await tapIn(words.toReversed());
+    await click("Predict");
+  }
+
+  await click("Mute");
+}
+
+async function singAndRender() {
+  // The offline clock stands still, so notes that sounded as they were tapped in would pile up.
+  await click("Mute");
+  await (query.has("call") ? sing(query.get("call")) : win());
   const sound = await (await until(() => audio)).startRendering();
   return new Blob([sound.getChannelData(0), sound.getChannelData(1)]);
 }
