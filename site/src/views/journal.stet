@@ -52,7 +52,7 @@ view Welcome() {
 }
 
 view Exchange(entry: Entry, number: Int) {
-  live answer = game.reply_to(entry.call) else []
+  live answer = game.reply_to(entry.call) else panic("a call in the journal has a reply")
   live is_playing = playback.duet.call == entry.call
 
   fn lit(voice: Voice) -> Int? {
