@@ -121,7 +121,7 @@ pub fn replay(call: Tune) {
 }
 
 pub fn start_coaxing() {
-  // Backing out and starting again brings the same calls, so nobody can shop for easy ones.
+  // Backing off and starting again brings the same calls, until the journal grows.
   seed = @here.number * 1000 + @entries.size
   change(it => it.hunt.start_coaxing(seed))
   if @current.stage() == :calling {
