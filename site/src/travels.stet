@@ -25,21 +25,18 @@ pub Travels is Json
 
 pub fn Travels.new() -> Travels { Travels {} }
 
+// A save whose visits have yet to be read.
+data Unopened is Json { last_canyon: Int = 1, visits: List<json.RawJson> = [] }
+
 // A visit that can't be read is left out, so that it doesn't cost the player their other canyons.
 pub fn read_save(text: Str) -> Travels? {
   if json.try_decode<Travels>(text) is some(whole) { return whole }
-  readable_part(text) catch _ { none }
-}
-
-fn readable_part(text: Str) -> Travels {
-  saved = json.parse(text)
-  var visits = Map<Int, Visit>()
-  for pair in saved.at("visits").items() {
-    (number, visit) = pair.decode<(Int, Visit)>() catch _ { continue }
-    visits[number] = visit
+  saved = try json.try_decode<Unopened>(text)
+  readable = saved.visits.filter_map(pair => json.try_decode<(Int, Visit)>(pair.text()))
+  Travels {
+    last_canyon: Number.of(saved.last_canyon) else 1,
+    visits: Map.of(readable, pair => pair),
   }
-
-  Travels { last_canyon: saved.at("last_canyon").decode<Number>() catch _ { 1 }, visits }
 }
 
 pub fn Travels.visit(self, place: Canyon) -> Visit {
