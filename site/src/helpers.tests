@@ -44,6 +44,18 @@ pub fn final_call(tab: BrowserTab) -> Tune {
   })
 }
 
+// Which note the mark is drawn at, counting from 1.
+pub fn marked_place(tab: BrowserTab, within: Str) -> Int? {
+  mark = "{within} .mark"
+  if tab.count(css(mark)) == 0 { return none }
+  left = tab.attribute(css(mark), "x")?.to_float() else panic("a mark has a place")
+  chart = "{within} svg:has(.mark)"
+  1 + List.filled_by(tab.count(css("{chart} .note")), at => at + 1).count(n => {
+    moved = tab.attribute(css("{chart} g:nth-of-type({n})"), "transform") else ""
+    (moved["translate(".size..].cut(' ').0.to_float() else panic("a note has a place")) < left
+  })
+}
+
 pub fn predict(tab: BrowserTab, tune: [Note]) {
   tap_in(tab, tune)
   tab.click("Predict")

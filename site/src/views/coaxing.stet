@@ -5,6 +5,7 @@ import ../finals { final_count }
 import ../game { Verdict }
 import ../tune { Tune }
 import ./chart { Chart }
+import ./compared { Compared }
 import ./composer { Composer }
 
 pub view Question(call: Tune) {
@@ -65,10 +66,20 @@ pub view Outcome(verdict: Verdict) {
     </div>
     <dl>
       <Line label="The call" tune={verdict.call}/>
-      if not @is_right { <Line label="You predicted" tune={verdict.guess}/> }
+      if not @is_right {
+        <div id="miss">
+          <dt>"You predicted"</dt>
+          <dd><Compared tune={verdict.guess} real={verdict.answer} label="You predicted"/></dd>
+        </div>
+      }
       <Line label="It yodeled" tune={verdict.answer}/>
     </dl>
-    <button class="primary" autofocus aria-describedby="outcome" on.click={game.leave_verdict()}>
+    <button
+      class="primary"
+      autofocus
+      aria-describedby={if @is_right { "outcome" } else { "outcome miss" }}
+      on.click={game.leave_verdict()}
+    >
       if @is_right { "Next call" } else { "Keep listening" }
     </button>
   </section>

@@ -1,5 +1,5 @@
 import test_tabs { css, open_tab }
-import ../helpers { Silence, final_call, journal_size, predict, sing, tap_in }
+import ../helpers { Silence, final_call, journal_size, marked_place, predict, sing, tap_in }
 import ../sound/speaker { Speaker }
 import ../tune { notes, spoken }
 
@@ -84,4 +84,24 @@ test "a half-made call outlasts a round, and a half-made prediction doesn't" {
   expect tab.is_visible("2 of 6 notes") and tab.is_checked("Note 1: ti")
   tab.click("Coax it out")
   expect tab.is_disabled("Predict")
+}
+
+test "a missed prediction is marked where it first goes wrong" {
+  (guess, place, words) = each(
+    ("1- 1- 1- 4", 5, "it has run out"),
+    ("1- 1 1- 4 2", 2, "another length"),
+    ("7 1- 1- 4 2", 1, "another pitch and length"),
+    ("1- 1- 1- 4 2 2 2", 6, "the real reply has run out"),
+  )
+
+  tab = open_tab("/?canyon=8")
+  sing(tab, "1 5 6-")
+  tab.click("Coax it out")
+  expect final_call(tab) == notes("6 4 7- 7-")
+  predict(tab, notes(guess))
+  expect tab.name_of(css("[aria-label^='It yodeled']"))
+    == "It yodeled: long do, long do, long do, fa, re"
+  expect marked_place(tab, ".outcome") == place
+  expect tab.texts(css("#miss .difference")) == ["Goes wrong at note {place}: {words}."]
+  expect tab.attribute("Keep listening", "aria-describedby") == "outcome miss"
 }

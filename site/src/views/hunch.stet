@@ -6,7 +6,7 @@ import ../chain { reply }
 import ../game
 import ../guide { name_of }
 import ../tune { Tune }
-import ./chart { Chart }
+import ./compared { Compared }
 
 fn explains(call: Tune) -> Bool { game.reply_to(call) == reply(game.notebook.hunch, call) }
 
@@ -51,11 +51,11 @@ pub view Hunch() {
 }
 
 // What the hunch would have sung in reply to a call, if that's not what the jackalope sang.
-pub view Mismatch(call: Tune) {
+pub view Mismatch(call: Tune, real: Tune) {
   if not game.notebook.hunch.is_empty() and not explains(call) {
     <div class="mismatch">
       <p class="aside">"Your hunch would sing"</p>
-      <Chart tune={reply(game.notebook.hunch, call)} label="Hunch"/>
+      <Compared tune={reply(game.notebook.hunch, call)} real={real} label="Hunch"/>
     </div>
   }
 }

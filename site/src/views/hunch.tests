@@ -1,5 +1,5 @@
 import test_tabs { css, open_tab }
-import ../helpers { Silence, sing }
+import ../helpers { Silence, marked_place, sing }
 import ../sound/speaker { Speaker }
 
 with test_tabs, Speaker = Silence {}
@@ -33,4 +33,21 @@ test "a hunch holds three tricks, ruling one out makes room, and both outlast a 
   tab.reload()
   expect tab.texts(css(".hunch .name")) == ["Hiccup", "Gallop"]
   expect tab.texts(css(".ruled-out h3")) == ["Uphill"]
+}
+
+test "the journal marks the first place where the hunch goes wrong" {
+  // The real reply is 2- 3 3 7.
+  tab = open_tab("/?canyon=8")
+  sing(tab, "1 5 6-")
+  for name in ["Backtrack", "Hiccup", "Waterhole"] { tab.click("Suspect {name}") }
+  expect tab.name_of(css(".mismatch svg")) == "Hunch: long re, mi, ti, ti"
+  expect marked_place(tab, ".mismatch") == 3
+  expect tab.texts(css(".difference")) == ["Goes wrong at note 3: another pitch."]
+
+  for name in ["Backtrack", "Waterhole"] {
+    tab.click("Drop {name}")
+    tab.click("Suspect {name}")
+  }
+
+  expect tab.count(css(".mark, .difference")) == 0
 }

@@ -103,6 +103,6 @@ view Exchange(entry: Entry, number: Int) {
         to_come={if @is_playing { playback.notes_to_come(:jackalope) } else { 0 }}
       />
     </div>
-    <Mismatch call={entry.call}/>
+    <Mismatch call={entry.call} real={@answer}/>
   </li>
 }

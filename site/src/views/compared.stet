@@ -1,0 +1,26 @@
+// A tune that's held up against the jackalope's real reply.
+import ../difference { Difference, Kind, first_difference }
+import ../tune { Tune }
+import ./chart { Chart }
+
+pub view Compared(tune: Tune, real: Tune, label: Str) {
+  live difference = first_difference(tune, real)
+
+  <div class="compared">
+    <Chart tune={tune} label={label} marked={@difference?.place}/>
+    if @difference is some(difference) { <Caption difference={difference}/> }
+  </div>
+}
+
+// The chart's mark in words, which is what a screen reader says of it.
+pub view Caption(difference: Difference) {
+  <p class="difference">"Goes wrong at note {difference.place + 1}: {in_words(difference.kind)}."</p>
+}
+
+table in_words(kind: Kind) -> Str {
+  :pitch => "another pitch"
+  :length => "another length"
+  :pitch_and_length => "another pitch and length"
+  :ran_out => "it has run out"
+  :ran_on => "the real reply has run out"
+}
