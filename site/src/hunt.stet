@@ -20,7 +20,8 @@ pub type Hunt {
   final_calls: List<Tune> = [],
   guesses: List<Tune> = [],
   hint_count: Size = 0,
-  // These were answered before the player started over, which didn't make them untried again.
+  // These are tried though the journal may not have them. They were practiced in the corral, or
+  // answered before the player started over.
   earlier_calls: List<Tune> = [],
 }
   // The final calls are untried, none comes back unchanged, and together they trigger every trick.
@@ -32,7 +33,7 @@ pub type Hunt {
   claim every at in 0..@guesses.size { @guesses[at] == reply(@secret, @final_calls[at]) }
   // Whatever the player does, the tricks stay the same, and so the same call gets the same reply.
   claim every method { @secret == old @secret }
-  // A call that has been answered stays tried for good.
+  // A call that has been answered or practiced stays tried for good.
   claim every method {
     every call: Tune {
       if old @has_tried(call) { @has_tried(call) }
@@ -41,7 +42,7 @@ pub type Hunt {
   // No trick is given away unasked.
   claim every method except [take_hint, start_over] { @hint_count == old @hint_count }
   // Only starting over undoes a win, and only a prediction brings one nearer.
-  claim every method except [start_over] {
+  claim every method except [start_over, practice] {
     if old @stage() == :won { identical(self, old self) }
   }
   claim every method except [predict] { @right_so_far() <= old @right_so_far() }
@@ -91,7 +92,7 @@ pub fn Hunt.question(self) -> Tune? {
   @final_calls.get(@guesses.size)
 }
 
-// Whether the jackalope has ever answered this call, even if that was before starting over.
+// Whether this call has ever been answered or practiced, even if that was before starting over.
 pub spec fn Hunt.has_tried(self, call: Tune) -> Bool {
   @earlier_calls.has(call)
     or any entry in @journal { entry.call == call }
@@ -161,6 +162,22 @@ pub fn Hunt.sing(edit self, call: Tune) {
   if not calls_in(@journal).has(call) { @journal.push(Entry { call }) }
 }
 
+// Whether the corral may show a tune's steps, which it mustn't while that could be a final call.
+pub fn Hunt.allows_steps(self, call: Tune) -> Bool {
+  claim result == (@stage() != :coaxing and @has_tried(call))
+
+  @stage() != :coaxing and (@earlier_calls.has(call) or @reply_to(call) is not none)
+}
+
+// Practice makes a tune tried, and changes nothing else. There's none during a round.
+pub fn Hunt.practice(edit self, call: Tune) {
+  claim identical(self, Hunt { ..old self, earlier_calls: @earlier_calls })
+  claim if @stage() == :coaxing { identical(self, old self) } else { @allows_steps(call) }
+  claim every other: Tune { other == call or @has_tried(other) == old @has_tried(other) }
+
+  if @stage() != :coaxing and not @allows_steps(call) { @earlier_calls.push(call) }
+}
+
 pub fn Hunt.start_coaxing(edit self, seed: Int) {
   claim @journal == old @journal
   claim if old @stage() == :calling and can_be_fair(@secret, @earlier_calls + calls_in(@journal)) {
@@ -211,7 +228,7 @@ pub fn Hunt.stop_coaxing(edit self) {
   @guesses = []
 }
 
-// All that's kept is the tricks, and which calls have been answered.
+// All that's kept is the tricks, and which calls have been tried.
 pub fn Hunt.start_over(edit self) {
   claim identical(self, Hunt { secret: @secret, earlier_calls: @earlier_calls })
   claim every call in @earlier_calls { old @has_tried(call) }

@@ -100,33 +100,70 @@ test "a saved round is refused if it asks a call from before starting over" {
   expect json.try_decode<Hunt>(text.replace(`"earlier_calls":[]`, earlier)) is none
 }
 
-type Move = sing(Tune) | start | answer | miss | stop | peek | start_over | reload
+test "a practiced tune has no reply and isn't asked, but can still be sung" {
+  var hunt = coaxing_backtrack()
+  peeked = question_of(hunt)
+  hunt.practice(peeked)
+  expect hunt == coaxing_backtrack() and not hunt.allows_steps(peeked)
+
+  hunt.stop_coaxing()
+  for _ in 0..2 { hunt.practice(peeked) }
+  expect hunt.earlier_calls == [peeked] and hunt.allows_steps(peeked)
+  expect hunt.entries().is_empty() and hunt.reply_to(peeked) is none
+
+  hunt.start_coaxing(1)
+  expect not hunt.final_calls.has(peeked) and not hunt.allows_steps(peeked)
+  hunt.stop_coaxing()
+  hunt.sing(peeked)
+  expect hunt.reply_to(peeked) == peeked.reversed()
+}
+
+test "practice after a win keeps the win, even of a final call, and outlasts starting over" {
+  var hunt = coaxing_backtrack()
+  for _ in 0..3 {
+    hunt.predict(question_of(hunt), question_of(hunt).reversed())
+  }
+
+  call = each(notes("1 2 3- 4"), hunt.final_calls[0])
+  hunt.practice(call)
+  hunt = json.decode<Hunt>(json.encode(hunt))
+  expect hunt.stage() == :won and hunt.allows_steps(call)
+  hunt.start_over()
+  expect hunt.allows_steps(call)
+}
+
+type Move = sing(Tune) | start | answer | miss | stop | peek | crib | start_over | reload
 
 // The seed is always the same, so that each round would ask the same calls if it were allowed to.
-test "however a hunt goes, no final call has been answered before" (pick: u16, moves: List<Move>) {
+test "however a hunt goes, no final call has been tried before" (pick: u16, moves: List<Move>) {
   secrets = lineup.with_trick_count(Int(pick) % 3 + 1)
   var hunt = Hunt(secrets[Int(pick) % secrets.size])
-  var answered = List<Tune>()
+  var tried = List<Tune>()
   for move in moves {
     asked: Tune? = hunt.question()
-    if asked is some(call) { expect not answered.has(call) }
+    if asked is some(call) { expect not tried.has(call) }
     match move {
       :start => hunt.start_coaxing(1)
       :stop => hunt.stop_coaxing()
       :start_over => hunt.start_over()
       :reload => hunt = json.decode<Hunt>(json.encode(hunt))
       :sing(call) => {
-        if hunt.stage() == :calling { answered.push(call) }
+        if hunt.stage() == :calling { tried.push(call) }
         hunt.sing(call)
       }
       :answer | :miss => if asked is some(call) {
         hunt.predict(call, if move is :answer { reply(hunt.secret, call) } else { call })
-        answered.push(call)
+        tried.push(call)
+      }
+      :crib => if asked is some(call) {
+        hunt.stop_coaxing()
+        hunt.practice(call)
+        tried.push(call)
       }
       :peek => if asked is some(call) {
         hunt.stop_coaxing()
         hunt.sing(call)
-        answered.push(call)
+        tried.push(call)
       }
     }
   }
