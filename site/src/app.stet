@@ -2,6 +2,7 @@ import router
 import widgets/dialog { ConfirmDialog }
 import widgets/toasts { ToastList }
 import widgets/tooltips { Tooltips }
+import ./corral
 import ./game
 import ./hunt { Hunt }
 import ./keys
@@ -10,6 +11,7 @@ import ./sound/speaker { Speaker, WebAudio }
 import ./travels { Travels }
 import ./views/calling { Calling }
 import ./views/coaxing { Outcome, Question }
+import ./views/corral_dialog { Corral }
 import ./views/field_guide { FieldGuide }
 import ./views/hunch { Hunch }
 import ./views/journal { Journal }
@@ -58,6 +60,7 @@ view Page() {
       </div>
       <FieldGuide/>
     </div>
+    if corral.is_open { <Corral/> }
     <ConfirmDialog/>
     <Tooltips/>
     <ToastList/>

@@ -1,12 +1,19 @@
-// The tune that's being tapped in. It's a prediction while a final call is waiting, and otherwise a
-// call. They're kept apart, so that a half-made call is still there after a round of predictions.
+// The tunes that are being tapped in. The turn's grid has a prediction while a final call is
+// waiting, and otherwise a call. They're kept apart, so that a half-made call is still there after
+// a round of predictions. The corral has a grid of its own.
 import ./finals { longest_guess }
 import ./game
 import ./sound/playback
 import ./tune { Note, Step, Tune, longest_call }
 
+pub table Grid | id: Literal {
+  turn | "composer"
+  corral | "corral-composer"
+}
+
 var call: Tune = []
 var guess: Tune = []
+var practice: Tune = []
 
 pub live is_open = game.verdict is none and game.current.stage() != :won
 live is_guess = game.question is not none
@@ -19,27 +26,31 @@ task start_each_guess_afresh {
   @guess = []
 }
 
-pub fn set(tune: Tune) {
-  if @is_guess { @guess = tune } else { @call = tune }
+pub fn notes_in(grid: Grid) -> Tune { if grid == :corral { @practice } else { @notes } }
+
+pub fn room_in(grid: Grid) -> Int { if grid == :corral { longest_call } else { @room } }
+
+pub fn set(tune: Tune, grid: Grid = :turn) {
+  if grid == :corral { @practice = tune } else if @is_guess { @guess = tune } else { @call = tune }
 }
 
-pub fn add(step: Step) {
-  if @notes.size >= @room { return }
-  set(@notes + [Note { step }])
+pub fn add(grid: Grid, step: Step) {
+  if notes_in(grid).size >= room_in(grid) { return }
+  set(notes_in(grid) + [Note { step }], grid: grid)
   playback.hum(Note { step })
 }
 
-pub fn change(at: Int, note: Note) {
-  var changed = copy @notes
+pub fn change(grid: Grid, at: Int, note: Note) {
+  var changed = notes_in(grid)
   changed[at] = note
-  set(changed)
+  set(changed, grid: grid)
   playback.hum(note)
 }
 
-pub fn remove(at: Int) {
-  var changed = copy @notes
+pub fn remove(grid: Grid, at: Int) {
+  var changed = notes_in(grid)
   changed.remove(at)
-  set(changed)
+  set(changed, grid: grid)
 }
 
 pub fn send() {

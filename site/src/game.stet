@@ -157,6 +157,8 @@ pub fn leave_verdict() {
   play_question()
 }
 
+pub fn practice(call: Tune) { change(it => it.hunt.practice(call)) }
+
 pub fn take_hint() { change(it => it.hunt.take_hint()) }
 
 pub fn toggle_suspicion(trick: Trick) { change(it => it.notebook.toggle_suspicion(trick)) }

@@ -1,5 +1,5 @@
-import test_tabs { BrowserTab, css, open_tab }
-import ./helpers { Silence, final_call, journal_size, newest_reply, tap_in }
+import test_tabs { css, open_tab }
+import ./helpers { Silence, final_call, journal_size, newest_reply, play_behind_its_back, tap_in }
 import ./sound/speaker { Speaker }
 import ./tune { notes }
 
@@ -94,16 +94,6 @@ test "a verdict stays just as long as no other tab moves its hunt on" {
   }
 
   expect first.texts(css(".turn")) == expected
-}
-
-// Opens a tab on the same game, has `play` move on in it, and gives `tab` the new save without
-// telling it, as happens to a tab that the browser has frozen. Returns the other tab.
-fn play_behind_its_back(tab: BrowserTab, play: fn(BrowserTab)) -> BrowserTab {
-  other = open_tab("/", browser: "other")
-  other.store(:local, "jackalope.travels", tab.stored(:local, "jackalope.travels"))
-  play(other)
-  tab.store(:local, "jackalope.travels", other.stored(:local, "jackalope.travels"), is_heard: false)
-  other
 }
 
 fn yodels_played() -> Int {

@@ -1,5 +1,5 @@
 // Steps and readings that the page tests share.
-import test_tabs { BrowserTab, css }
+import test_tabs { BrowserTab, css, open_tab }
 import ./chain { reply }
 import ./sound/score { Cue }
 import ./sound/speaker { Speaker }
@@ -32,9 +32,21 @@ pub fn newest_reply(tab: BrowserTab) -> Text {
 
 pub fn journal_size(tab: BrowserTab) -> Int { tab.count(css(".journal li")) }
 
-// Reads the final call off the page, as a screen reader would.
-pub fn final_call(tab: BrowserTab) -> Tune {
-  (_, some(words)) = tab.name_of(css(".question .chart")).cut(':') else panic("it has a label")
+pub fn practice(tab: BrowserTab, written: Str) {
+  tab.click("Corral")
+  tap_in(tab, notes(written))
+}
+
+pub fn final_call(tab: BrowserTab) -> Tune { read_chart(tab, ".question") }
+
+// The chart inside an element, written as `notes` reads it.
+pub fn drawn(tab: BrowserTab, within: Str) -> Text {
+  read_chart(tab, within).map(note => "{note.step}{if note.is_long() { "-" } else { "" }}").join(" ")
+}
+
+// Reads a tune off the page, as a screen reader would.
+fn read_chart(tab: BrowserTab, within: Str) -> Tune {
+  (_, some(words)) = tab.name_of(css("{within} [role=img]")).cut(':') else panic("it has a label")
   words.split(',').list().map(word => {
     step = [1, 2, 3, 4, 5, 6, 7].first_where(step => word.ends_with(step_name(step)))
     Note {
@@ -66,4 +78,14 @@ pub fn coax_out(tab: BrowserTab, tricks: [Trick]) {
     tab.click(button)
     predict(tab, reply(tricks, final_call(tab)))
   }
+}
+
+// Opens a tab on the same game, has `play` move on in it, and gives `tab` the new save without
+// telling it, as happens to a tab that the browser has frozen. Returns the other tab.
+pub fn play_behind_its_back(tab: BrowserTab, play: fn(BrowserTab)) -> BrowserTab {
+  other = open_tab(tab.address(), browser: "other")
+  other.store(:local, "jackalope.travels", tab.stored(:local, "jackalope.travels"))
+  play(other)
+  tab.store(:local, "jackalope.travels", other.stored(:local, "jackalope.travels"), is_heard: false)
+  other
 }

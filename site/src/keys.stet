@@ -1,7 +1,8 @@
 // The keyboard's shortcuts.
 import browser
 import widgets/shortcuts { Command, Listener }
-import ./draft
+import ./corral
+import ./draft { Grid }
 import ./game
 import ./sound/playback
 import ./tune { Step, scale_size, step_name }
@@ -26,19 +27,23 @@ pub fn press(event: KeyEvent) {
   // A control that has the focus keeps its Enter, even if it's held until the control has gone.
   if event.key == "Enter" and (event.repeat or is_control_focused()) { return }
   shortcut = @listener.press(event, @commands) else return
-  last = draft.notes.size - 1
+  grid: Grid = if corral.is_open { :corral } else { :turn }
+  takes_notes = corral.is_open or draft.is_open
+  notes = draft.notes_in(grid)
+  last = notes.size - 1
   match shortcut {
     :mute => playback.toggle_mute()
+    :replay | :send if corral.is_open => {}
     :replay => replay()
-    _ if not draft.is_open => {}
-    :add(step) => draft.add(step)
-    :hold => if last >= 0 { draft.change(last, draft.notes[last].with_other_length()) }
-    :erase => if last >= 0 { draft.remove(last) }
+    _ if not takes_notes => {}
+    :add(step) => draft.add(grid, step)
+    :hold => if last >= 0 { draft.change(grid, last, notes[last].with_other_length()) }
+    :erase => if last >= 0 { draft.remove(grid, last) }
     :send => draft.send()
   }
 
   // With the focus on the grid, Enter sends the tune, whichever button was clicked last.
-  if draft.is_open and shortcut is :add(_) | :hold | :erase { Window.focus("composer") }
+  if takes_notes and shortcut is :add(_) | :hold | :erase { Window.focus(grid.id) }
 }
 
 // A panel can hold the focus too, but Tab doesn't stop there.

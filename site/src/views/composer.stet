@@ -1,13 +1,15 @@
 // The grid that a tune is tapped into. Each note is a column of radio buttons, which gives it the
 // arrow keys and a name for screen readers.
 import icons { Icon }
-import ../draft
+import ../draft { Grid }
 import ../tune { Note, scale_size, step_name }
 
-pub view Composer() {
-  live is_full = draft.notes.size >= draft.room
+pub view Composer(grid: Grid = :turn) {
+  live notes = draft.notes_in(grid)
+  live room = draft.room_in(grid)
+  live is_full = @notes.size >= @room
 
-  <div id="composer" class="composer" tabindex="-1">
+  <div id={grid.id} class="composer" tabindex="-1">
     <div class="keys">
       for step in reverse 1..=scale_size {
         <button
@@ -15,28 +17,28 @@ pub view Composer() {
           class="plain step-{step}"
           aria-label="Add {step_name(step)}"
           aria-disabled={@is_full}
-          on.click={draft.add(step)}
+          on.click={draft.add(grid, step)}
         >
           <b>"{step}"</b>
           {step_name(step)}
         </button>
       }
     </div>
-    for at, note in draft.notes key at {
+    for at, note in @notes key at {
       <Column
         note={note}
         place={at + 1}
-        on.set={draft.change(at, value)}
-        on.remove={draft.remove(at)}
+        on.set={draft.change(grid, at, value)}
+        on.remove={draft.remove(grid, at)}
       />
     }
     if not @is_full {
       // This does the same as the keys, so it's left to the pointer.
-      <div class="open-lanes" style.flex-grow={draft.room - draft.notes.size} aria-hidden="true">
+      <div class="open-lanes" style.flex-grow={@room - @notes.size} aria-hidden="true">
         for step in reverse 1..=scale_size {
-          <div class="lane step-{step}" role="presentation" on.click={draft.add(step)}></div>
+          <div class="lane step-{step}" role="presentation" on.click={draft.add(grid, step)}></div>
         }
-        if draft.notes.is_empty() { <p>"Tap high or low to add a note"</p> }
+        if @notes.is_empty() { <p>"Tap high or low to add a note"</p> }
       </div>
     }
   </div>

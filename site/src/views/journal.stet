@@ -1,5 +1,6 @@
 // Every call that the jackalope has answered, with the newest on top.
 import icons { Icon }
+import ../corral
 import ../draft
 import ../game
 import ../hunt { Entry }
@@ -75,6 +76,15 @@ view Exchange(entry: Entry, number: Int) {
       } else if @answer == entry.call {
         <span class="tag">"Came back unchanged"</span>
       }
+      <button
+        class="ghost icon small"
+        aria-label="Practice call {number}"
+        data-tip="Practice it in the corral"
+        disabled={corral.is_shut}
+        on.click={corral.bring(entry.call)}
+      >
+        <Icon name={icons.fence}/>
+      </button>
       <button
         class="ghost icon small"
         aria-label="Vary call {number}"

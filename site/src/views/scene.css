@@ -83,7 +83,8 @@ hgroup p { margin: 0; color: #ffe7b5; font-weight: 600; text-shadow: 0 1px #0005
 @media (width <= 760px) {
   .scene { height: 18rem }
   header { padding: 0.6rem 0.75rem }
-  hgroup p { font-size: 0.8rem }
+  hgroup { min-width: 0 }
+  hgroup p { font-size: 0.8rem; white-space: nowrap }
   .songs { inset: 4.6rem 0.75rem auto; gap: 0.5rem; font-size: 1rem }
   .rim { width: min(11rem, 44vw) }
 }

@@ -1,5 +1,6 @@
 // The buttons in the top corner of the sky.
 import icons { Icon }
+import ../corral
 import ../sound/playback
 import ./help { Help }
 import ./trail_map { TrailMap }
@@ -9,6 +10,9 @@ pub view Toolbar() {
   var shows_help = false
 
   <nav aria-label="Game">
+    <button aria-label="Corral" disabled={corral.is_shut} data-tip={if corral.is_shut { "Shut during final calls" } else { "Try out your hunches" }} on.click={corral.enter()}>
+      <Icon name={icons.fence}/><span class="wide-only">"Corral"</span>
+    </button>
     <button aria-label="Canyons" on.click={@shows_map = true}>
       <Icon name={icons.map}/><span class="wide-only">"Canyons"</span>
     </button>

@@ -1,0 +1,56 @@
+// The practice corral, where a tame jackalope sings by the player's hunches.
+import widgets/toasts
+import ./canyon { Number }
+import ./draft
+import ./game
+import ./steps { TrickStep, steps_of }
+import ./tune { Tune }
+
+// The canyon whose corral the player has gone into.
+var entered: Number? = none
+
+pub live is_shut = game.current.stage() == :coaxing
+pub live is_open = @entered == game.here.number and not @is_shut
+pub live tune = draft.notes_in(:corral)
+
+live wants_steps = @is_open and not @tune.is_empty() and not game.notebook.hunch.is_empty()
+
+// The steps wait until the hunt has the tune as tried, which takes the newest save. So a tab that
+// has missed the start of a round finds out before it shows any.
+live shows_steps = @wants_steps and game.current.allows_steps(@tune)
+
+task count_as_tried {
+  run while @wants_steps and not @shows_steps
+  restart on @tune
+
+  game.practice(@tune)
+}
+
+task leave_for_a_round {
+  run while @entered == game.here.number and @is_shut
+
+  toasts.show("The corral is shut during final calls.")
+  leave()
+}
+
+task arrive {
+  restart on game.here.number
+
+  leave()
+  draft.set([], grid: :corral)
+}
+
+pub live hunch_steps: List<TrickStep> = if @shows_steps {
+  steps_of(game.notebook.hunch, @tune)
+} else {
+  []
+}
+
+pub fn enter() { @entered = game.here.number }
+
+pub fn leave() { @entered = none }
+
+pub fn bring(call: Tune) {
+  draft.set(call, grid: :corral)
+  enter()
+}
