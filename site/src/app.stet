@@ -8,6 +8,7 @@ import ./hunt { Hunt }
 import ./keys
 import ./sound/playback
 import ./sound/speaker { Speaker, WebAudio }
+import ./steps { steps_of }
 import ./travels { Travels }
 import ./views/calling { Calling }
 import ./views/coaxing { Outcome, Question }
@@ -29,6 +30,12 @@ claim before playback.perform(call, sung) {
 
 claim before playback.answer(call, sung, _) {
   any Hunt.reply_to(_, asked) returned answer { asked == call and answer == sung }
+}
+
+// The corral's steps come only from a hunt, which gives none for a tune that it could still ask.
+claim never uses steps_of except [Hunt.steps_for]
+claim before playback.rehearse(sung) {
+  any Hunt.steps_for(_, _, _) returned given { any step in given { step.tune == sung } }
 }
 
 // Nothing gets at the secret by playing a spare copy of the hunt, apart from these moves.

@@ -3,7 +3,8 @@ import widgets/toasts
 import ./canyon { Number }
 import ./draft
 import ./game
-import ./steps { TrickStep, steps_of }
+import ./sound/playback
+import ./steps { TrickStep }
 import ./tune { Tune }
 
 // The canyon whose corral the player has gone into.
@@ -15,12 +16,10 @@ pub live tune = draft.notes_in(:corral)
 
 live wants_steps = @is_open and not @tune.is_empty() and not game.notebook.hunch.is_empty()
 
-// The steps wait until the hunt has the tune as tried, which takes the newest save. So a tab that
-// has missed the start of a round finds out before it shows any.
-live shows_steps = @wants_steps and game.current.allows_steps(@tune)
-
+// The hunt gives no steps until it has the tune as tried, and that takes the newest save. So a tab
+// that has missed the start of a round finds out before it shows any.
 task count_as_tried {
-  run while @wants_steps and not @shows_steps
+  run while @wants_steps and not game.current.allows_steps(@tune)
   restart on @tune
 
   game.practice(@tune)
@@ -40,15 +39,20 @@ task arrive {
   draft.set([], grid: :corral)
 }
 
-pub live hunch_steps: List<TrickStep> = if @shows_steps {
-  steps_of(game.notebook.hunch, @tune)
-} else {
-  []
+pub fn steps() -> List<TrickStep> {
+  if @wants_steps { game.current.steps_for(game.notebook.hunch, @tune) } else { [] }
+}
+
+pub fn hear(at: Int) {
+  if steps().get(at) is some(step) { playback.rehearse(step.tune) }
 }
 
 pub fn enter() { @entered = game.here.number }
 
-pub fn leave() { @entered = none }
+pub fn leave() {
+  @entered = none
+  playback.end_rehearsal()
+}
 
 pub fn bring(call: Tune) {
   draft.set(call, grid: :corral)

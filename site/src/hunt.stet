@@ -3,6 +3,7 @@ import json { Json }
 import ./chain { Chain, reply }
 import ./finals { are_fair, can_be_fair, final_count }
 import ./lineup
+import ./steps { TrickStep, steps_of }
 import ./tricks { Trick }
 import ./tune { Note, Tune, longest_call }
 
@@ -167,6 +168,16 @@ pub fn Hunt.allows_steps(self, call: Tune) -> Bool {
   claim result == (@stage() != :coaxing and @has_tried(call))
 
   @stage() != :coaxing and (@earlier_calls.has(call) or @reply_to(call) is not none)
+}
+
+// All that the corral draws and plays of a hunch. The hunt only says when, and adds nothing to it.
+pub fn Hunt.steps_for(self, hunch: [Trick], call: Tune) -> List<TrickStep> {
+  claim if @allows_steps(call) { result == steps_of(hunch, call) } else { result.is_empty() }
+
+  // No step is given during a round, or for a tune that a later round could ask.
+  claim if not result.is_empty() { @question() is none and @has_tried(call) }
+
+  if @allows_steps(call) { steps_of(hunch, call) } else { [] }
 }
 
 // Practice makes a tune tried, and changes nothing else. There's none during a round.

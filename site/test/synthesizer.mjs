@@ -1,7 +1,7 @@
 #!/usr/bin/env node
 // Listens to the built page. It records calls and their replies in Echo Gulch, whose jackalope
-// sings backward, and measures each note's pitch, start and length from the samples. Then it
-// records the encore.
+// sings backward, and measures each note's pitch, start and length from the samples. It does
+// the same for a step in the corral. Then it records the encore.
 import assert from "node:assert/strict";
 import { record } from "./synthesizer/record.mjs";
 
@@ -15,12 +15,14 @@ const takes = [
   { call: "1 2 3 3 4- 5-", rate: 48_000 },
   { call: "7 1- 7- 6 5 4", rate: 44_100 },
   { call: "2- 3- 6-", rate: 48_000 },
+  { call: "7 6- 4 4 2 1-", rate: 48_000, tame: true },
 ];
 
-function expectedNotes(call) {
+// The tame jackalope sings its step alone, with no call before it.
+function expectedNotes(call, tame) {
   const words = call.split(" ");
   let start = 0;
-  return [...words, ...words.toReversed()].map((word, at) => {
+  return [...(tame ? [] : words), ...words.toReversed()].map((word, at) => {
     if (at === words.length) start += crossingMs;
     const length = word.endsWith("-") ? 2 * beatMs : beatMs;
     start += length;
@@ -75,13 +77,13 @@ function expectGoodVolume(what, channels) {
 
 const mix = ([left, right]) => left.map((sample, at) => sample + right[at]);
 
-for (const { call, rate } of takes) {
+for (const { call, rate, tame = false } of takes) {
   const ms = (sampleCount) => (sampleCount * 1000) / rate;
-  const expected = expectedNotes(call);
+  const expected = expectedNotes(call, tame);
 
   // Where a note ends can only be measured without the canyon's ring.
-  const dry = mix(await record({ call, rate, ring: false }));
-  const channels = await record({ call, rate, ring: true });
+  const dry = mix(await record({ call, rate, tame, ring: false }));
+  const channels = await record({ call, rate, tame, ring: true });
   const ringing = mix(channels);
   const notes = findNotes(dry, rate);
   assert.equal(notes.length, expected.length, `${call}: the number of separate notes`);
@@ -97,6 +99,10 @@ for (const { call, rate } of takes) {
     const settled = from + rate * 0.08;
     const cents = 1200 * Math.log2(pitchOf(dry.subarray(settled, to), rate) / note.hertz);
     expectNear(`${name}'s error in cents`, cents, 0, 10);
+
+    // The wild jackalope and the cowhand buzz, and a whistle has nothing at twice its pitch.
+    const [first, second] = [1, 2].map((n) => strengthOf(n * note.hertz, dry.subarray(settled, to), rate));
+    assert.equal(second / first < 0.02, tame, `${name}'s overtone is ${second / first} of its pitch`);
 
     const strongest = strongestPitch(ringing.subarray(settled, to), rate);
     assert.equal(strongest, note.hertz, `${name} is drowned by the ring of another`);

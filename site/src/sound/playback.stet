@@ -11,6 +11,9 @@ pub live is_muted = @mute_setting.value
 
 // The latest duet stays in the sky after it has been sung.
 pub var duet = Duet {}
+
+// This is the latest step that the corral has played.
+pub var rehearsed: Tune = []
 var sounding: Cue? = none
 var still_to_come: List<Cue> = []
 
@@ -37,6 +40,18 @@ pub fn stop() { perform([], []) }
 pub fn demonstrate(before: Tune, after: Tune) {
   @duet = Duet {}
   conduct(score.duet(before, after).map(cue => Cue { ..cue, voice: :cowhand }))
+}
+
+pub fn rehearse(step: Tune) {
+  @rehearsed = step
+  conduct(score.solo(:tame_jackalope, step))
+}
+
+// This doesn't cut any other singer short.
+pub fn end_rehearsal() {
+  if sounding_place(:tame_jackalope) is not none or notes_to_come(:tame_jackalope) > 0 {
+    conduct([])
+  }
 }
 
 action conduct(cues: List<Cue>, has_encore: Bool = false) {

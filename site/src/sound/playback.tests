@@ -1,5 +1,5 @@
 import test_tabs { css, open_tab, wait }
-import ../helpers { Silence, coax_out, journal_size, sing }
+import ../helpers { Silence, coax_out, journal_size, practice, sing }
 
 with test_tabs, Speaker = Silence {}
 
@@ -100,4 +100,38 @@ test "a win is followed by the jackalope's own song, with a guitar" {
   wait(3s)
   expect last_played().count(cue => cue.starts_with("jackalope")) == 13
   expect last_played().has("guitar 175 Hz at 1200 for 1200")
+}
+
+test "the tame jackalope sings each step in the corral, unless it's muted" {
+  tab = open_tab("/")
+  for name in ["Uphill", "Gallop"] { tab.click("Suspect {name}") }
+  practice(tab, "5- 7")
+  tab.click("Hear step 1")
+  expect last_played()
+    == ["tame_jackalope 440 Hz at 0 for 600", "tame_jackalope 262 Hz at 600 for 300"]
+  tab.click("Hear step 2")
+  expect last_played() == [
+    "tame_jackalope 440 Hz at 0 for 300",
+    "tame_jackalope 440 Hz at 300 for 300",
+    "tame_jackalope 262 Hz at 600 for 300",
+  ]
+  wait(700ms)
+  expect tab.texts(css(".lit")) == ["1"] and tab.count(css(".step:last-child .lit")) == 1
+  expect tab.count(css(".song svg")) == 0
+
+  plays = Speaker.play.calls.size
+  for button in ["Mute", "Hear step 1"] { tab.click(button) }
+  expect Speaker.play.calls.size == plays
+}
+
+test "leaving the corral stops a step, but not the wild jackalope" {
+  tab = open_tab("/")
+  tab.click("Suspect Uphill")
+  sing(tab, "1 2 3")
+  tab.click("Practice call 1")
+  is_step = each(true, false)
+  if is_step { tab.click("Hear step 1") }
+  hushes = Speaker.hush.calls.size
+  tab.click("Close")
+  expect (Speaker.hush.calls.size > hushes) == is_step
 }

@@ -14,7 +14,7 @@ const major_scale: List<Int> = [0, 2, 4, 5, 7, 9, 11]
 pub const encore_tune = notes("1 5 3 5 1 6 4 6 2 7 5 2 1-")
 const encore_chords = [notes("1 3 5"), notes("4 6 1"), notes("5 7 2"), notes("1 3 5")]
 
-pub type Voice = cowhand | jackalope | guitar
+pub type Voice = cowhand | jackalope | tame_jackalope | guitar
 
 // `place` is the note's position in its tune.
 pub data Cue { voice: Voice, place: Int, hertz: F64, start: Duration, length: Duration }

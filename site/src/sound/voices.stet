@@ -17,6 +17,7 @@ pub fn sound(cues: [Cue], origin: F64, output: AudioNode) {
     start = origin + seconds(cue.start)
     match cue.voice {
       :cowhand => croon(cue, start, output)
+      :tame_jackalope => whistle(cue, start, output)
       :guitar => pluck(cue, start, output)
       :jackalope => {
         last_hertz = if cue.place > 0 { cues[at - 1].hertz } else { cue.hertz * 0.8 }
@@ -35,6 +36,15 @@ fn croon(cue: Cue, start: F64, output: AudioNode) {
   shape(throat, :ah, 0.3, breath(start, end, panned(-0.45, output)))
   throat.start(start)
   throat.stop(end)
+}
+
+// The tame jackalope whistles, close by and dead on the note, so nobody takes it for the wild one.
+fn whistle(cue: Cue, start: F64, output: AudioNode) {
+  end = start + seconds(cue.length)
+  lips = OscillatorNode(output.context, type: :triangle, frequency: cue.hertz)
+  lips.connect(GainNode(output.context, gain: 0.8)).connect(breath(start, end, output))
+  lips.start(start)
+  lips.stop(end)
 }
 
 // A string starts bright, and dulls as it fades.

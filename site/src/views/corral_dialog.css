@@ -7,6 +7,7 @@
   padding: clamp(0.75rem, 2vw, 1.5rem);
 }
 
+h2 { flex: 1 }
 .corral > p { margin-block: 0 0.75rem }
 
 .pens {
@@ -24,5 +25,6 @@ h4 { margin: 0; color: var(--faded-ink); font-size: 0.85rem }
 ol { margin: 0; padding: 0; list-style: none }
 .step { margin: 0; padding: 0.25rem 0 0.5rem; border-top: 1px dashed var(--pencil); font-size: 1rem }
 .step header { justify-content: start }
+.step button { margin-left: auto }
 
 .real { padding: 0.4rem 0.6rem; border-radius: 8px; background: var(--paper-shade); font-size: 1rem }

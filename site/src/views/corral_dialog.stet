@@ -6,11 +6,13 @@ import ../draft
 import ../game
 import ../guide { name_of }
 import ../keys
+import ../sound/playback
 import ../steps { TrickStep }
 import ../tune { Tune, longest_call }
 import ./chart { Chart }
 import ./compared { Compared }
 import ./composer { Composer }
+import ./toolbar { MuteButton }
 
 pub view Corral() {
   live real = game.reply_to(corral.tune)
@@ -23,6 +25,7 @@ pub view Corral() {
   >
     <header>
       <h2>"Practice corral"</h2>
+      <MuteButton class="ghost"/>
       <button class="ghost icon" aria-label="Close" on.click={corral.leave()}>
         <Icon name={icons.x}/>
       </button>
@@ -57,7 +60,7 @@ view Practiced(real: Tune?) {
 }
 
 view Pen(real: Tune?) {
-  live steps = corral.hunch_steps
+  live steps = corral.steps()
 
   <section class="pen" aria-label="Your hunch">
     <header><h3>"Your hunch"</h3></header>
@@ -66,6 +69,7 @@ view Pen(real: Tune?) {
         <StepRow
           step={step}
           number={at + 1}
+          on.hear={corral.hear(at)}
           real={if at == @steps.size - 1 { real } else { none }}
         />
       }
@@ -74,14 +78,27 @@ view Pen(real: Tune?) {
 }
 
 // Only a hunch's last step is held up against the real reply.
-view StepRow(step: TrickStep, number: Int, real: Tune?) {
+view StepRow(step: TrickStep, number: Int, real: Tune?, on.hear) {
   live label = "After {name_of(step.trick)}"
+  live lit = if playback.rehearsed == step.tune {
+    playback.sounding_place(:tame_jackalope)
+  } else {
+    none
+  }
 
   <li class="step">
     <header>
       <h4>"{number}. {name_of(step.trick)}"</h4>
       if step.is_unchanged { <span class="badge">"Unchanged"</span> }
+      <button
+        class="ghost icon small"
+        aria-label="Hear step {number}"
+        data-tip="Hear this step"
+        on.click={on.hear()}
+      >
+        <Icon name={icons.play}/>
+      </button>
     </header>
-    <Compared tune={step.tune} real={real else step.tune} label={@label}/>
+    <Compared tune={step.tune} real={real else step.tune} label={@label} lit={@lit}/>
   </li>
 }

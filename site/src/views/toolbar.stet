@@ -16,15 +16,7 @@ pub view Toolbar() {
     <button aria-label="Canyons" on.click={@shows_map = true}>
       <Icon name={icons.map}/><span class="wide-only">"Canyons"</span>
     </button>
-    <button
-      class="icon"
-      aria-label="Mute"
-      aria-pressed={playback.is_muted}
-      data-tip={if playback.is_muted { "Turn the sound on" } else { "Mute" }}
-      on.click={playback.toggle_mute()}
-    >
-      <Icon name={if playback.is_muted { icons.volume_x } else { icons.volume_2 }}/>
-    </button>
+    <MuteButton/>
     <button
       class="icon"
       aria-label="How to play"
@@ -36,4 +28,17 @@ pub view Toolbar() {
   </nav>
   if @shows_help { <Help on.close={@shows_help = false}/> }
   if @shows_map { <TrailMap on.close={@shows_map = false}/> }
+}
+
+pub view MuteButton(...button) {
+  <button
+    class="icon"
+    aria-label="Mute"
+    aria-pressed={playback.is_muted}
+    data-tip={if playback.is_muted { "Turn the sound on" } else { "Mute" }}
+    on.click={playback.toggle_mute()}
+    ...
+  >
+    <Icon name={if playback.is_muted { icons.volume_x } else { icons.volume_2 }}/>
+  </button>
 }

@@ -1,5 +1,6 @@
-// This runs in the built page, ahead of its own script. It sings the call that the address names, or
-// else wins the encore, renders what the page sends to the loudspeaker, and posts the samples back.
+// This runs in the built page, ahead of its own script. It sings or practices the call that the
+// address names, or else wins the encore. Then it renders what the page sends to the loudspeaker,
+// and posts the samples back.
 const query = new URLSearchParams(location.search);
 const sampleRate = Number(query.get("rate"));
 const stepNames = ["do", "re", "mi", "fa", "sol", "la", "ti"];
@@ -49,6 +50,11 @@ async function sing(call) {
   await click("Sing it");
 }
 
+async function practice(call) {
+  await tapIn(call.split(" "));
+  for (const button of ["Suspect Backtrack", "Practice it", "Mute", "Hear step 1"]) await click(button);
+}
+
 // The sound comes back on during the last reply, so that only the encore is heard.
 async function win() {
   await click("Try do, mi, sol");
@@ -67,7 +73,8 @@ async function win() {
 async function singAndRender() {
   // The offline clock stands still, so notes that sounded as they were tapped in would pile up.
   await click("Mute");
-  await (query.has("call") ? sing(query.get("call")) : win());
+  if (query.has("call")) await (query.get("tame") === "true" ? practice : sing)(query.get("call"));
+  else await win();
   const sound = await (await until(() => audio)).startRendering();
   return new Blob([sound.getChannelData(0), sound.getChannelData(1)]);
 }
