@@ -3,6 +3,7 @@ import widgets/toasts
 import ./canyon { Number }
 import ./draft
 import ./game
+import ./notebook { Side }
 import ./sound/playback
 import ./steps { TrickStep }
 import ./tune { Tune }
@@ -14,7 +15,9 @@ pub live is_shut = game.current.stage() == :coaxing
 pub live is_open = @entered == game.here.number and not @is_shut
 pub live tune = draft.notes_in(:corral)
 
-live wants_steps = @is_open and not @tune.is_empty() and not game.notebook.hunch.is_empty()
+live wants_steps = @is_open
+  and not @tune.is_empty()
+  and Side.all.any(side => not game.notebook.tricks(side).is_empty())
 
 // The hunt gives no steps until it has the tune as tried, and that takes the newest save. So a tab
 // that has missed the start of a round finds out before it shows any.
@@ -39,12 +42,17 @@ task arrive {
   draft.set([], grid: :corral)
 }
 
-pub fn steps() -> List<TrickStep> {
-  if @wants_steps { game.current.steps_for(game.notebook.hunch, @tune) } else { [] }
+pub fn steps(side: Side) -> List<TrickStep> {
+  if @wants_steps { game.current.steps_for(game.notebook.tricks(side), @tune) } else { [] }
 }
 
-pub fn hear(at: Int) {
-  if steps().get(at) is some(step) { playback.rehearse(step.tune) }
+// This is none until both hunches have a reply to show.
+pub fn tells_them_apart() -> Bool? {
+  (try steps(:hunch).last()).tune != (try steps(:rival).last()).tune
+}
+
+pub fn hear(side: Side, at: Int) {
+  if steps(side).get(at) is some(step) { playback.rehearse(step.tune) }
 }
 
 pub fn enter() { @entered = game.here.number }

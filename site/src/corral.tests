@@ -1,7 +1,9 @@
 // Practice is free, but it isn't a crib.
 import test_tabs { BrowserTab, css, open_tab }
 import ./chain { reply }
-import ./helpers { Silence, final_call, play_behind_its_back, practice, predict, sing }
+import ./helpers {
+  Silence, choose_tricks, final_call, play_behind_its_back, practice, predict, sing,
+}
 import ./sound/speaker { Speaker }
 import ./tune { notes }
 
@@ -61,6 +63,7 @@ test "a tune is tried just when a step has been shown for it, however briefly" {
     ("another canyon", false),
     ("on the way to a longer tune", true),
     ("a hunch from another tab", true),
+    ("only a rival", true),
   )
 
   tab = ready_to_coax()
@@ -69,6 +72,7 @@ test "a tune is tried just when a step has been shown for it, however briefly" {
   practice(tab, "6 4 7- 7-")
   if way == "on the way to a longer tune" { tab.click("Add do") }
   if way == "a hunch from another tab" { open_tab("/?canyon=8").click("Suspect Uphill") }
+  if way == "only a rival" { choose_tricks(tab, "rival", ["Uphill"]) }
   tab.click("Close")
   if way == "a hunch once it's closed" { tab.click("Suspect Uphill") }
   tab.visit("/?canyon=8")

@@ -6,6 +6,7 @@ import extra/sortable
 import widgets/dialog
 import widgets/toasts
 import ./canyon { Number }
+import ./notebook { Side }
 import ./sound/playback
 import ./travels { Travels, Visit }
 import ./tricks { Trick }
@@ -81,7 +82,7 @@ pub action ask_to_start_over() {
   skip if running
 
   number = @here.number
-  detail = "This erases your journal, your hunch and any stars for {@here.name}. The jackalope keeps its tricks, and won’t ask you a call that it has already answered."
+  detail = "This erases your journal, your hunches and any stars for {@here.name}. The jackalope keeps its tricks, and won’t ask you a call that you’ve already tried."
   if await dialog.confirm(
     "Start over?",
     detail: detail,
@@ -161,10 +162,14 @@ pub fn practice(call: Tune) { change(it => it.hunt.practice(call)) }
 
 pub fn take_hint() { change(it => it.hunt.take_hint()) }
 
-pub fn toggle_suspicion(trick: Trick) { change(it => it.notebook.toggle_suspicion(trick)) }
+pub fn toggle_suspicion(trick: Trick, side: Side = :hunch) {
+  change(it => it.notebook.toggle_suspicion(trick, side: side))
+}
 
 pub fn toggle_ruling_out(trick: Trick) { change(it => it.notebook.toggle_ruling_out(trick)) }
 
-pub fn reorder_hunch(move: sortable.Move<Int>) {
-  change(it => move.apply(edit it.notebook.hunch, trick => Int(trick)))
+pub fn reorder_hunch(side: Side, move: sortable.Move<Int>) {
+  change(it => move.apply(edit it.notebook.tricks(side), trick => Int(trick)))
 }
+
+pub fn swap_hunches() { change(it => it.notebook.swap_hunches()) }

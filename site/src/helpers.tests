@@ -39,6 +39,17 @@ pub fn practice(tab: BrowserTab, written: Str) {
 
 pub fn final_call(tab: BrowserTab) -> Tune { read_chart(tab, ".question") }
 
+pub fn choose_tricks(tab: BrowserTab, side: Str, names: [Str]) {
+  tab.click("Tricks for the {side}")
+  for name in names { tab.click(name) }
+  tab.press("escape")
+}
+
+pub fn steps(tab: BrowserTab, side: Str = "hunch") -> List<Text> {
+  rows = ".for-{side} .step"
+  List.filled_by(tab.count(css(rows)), at => drawn(tab, "{rows}:nth-child({at + 1})"))
+}
+
 // The chart inside an element, written as `notes` reads it.
 pub fn drawn(tab: BrowserTab, within: Str) -> Text {
   read_chart(tab, within).map(note => "{note.step}{if note.is_long() { "-" } else { "" }}").join(" ")

@@ -24,8 +24,9 @@ fn note_command(step: Step) -> Command<Shortcut> {
 }
 
 pub fn press(event: KeyEvent) {
-  // A control that has the focus keeps its Enter, even if it's held until the control has gone.
-  if event.key == "Enter" and (event.repeat or is_control_focused()) { return }
+  // A control that has the focus keeps its Enter, even if it's held until the control has gone. The
+  // corral has nothing to send, and its menus need the key.
+  if event.key == "Enter" and (event.repeat or is_control_focused() or corral.is_open) { return }
   shortcut = @listener.press(event, @commands) else return
   grid: Grid = if corral.is_open { :corral } else { :turn }
   takes_notes = corral.is_open or draft.is_open
@@ -33,8 +34,7 @@ pub fn press(event: KeyEvent) {
   last = notes.size - 1
   match shortcut {
     :mute => playback.toggle_mute()
-    :replay | :send if corral.is_open => {}
-    :replay => replay()
+    :replay => if not corral.is_open { replay() }
     _ if not takes_notes => {}
     :add(step) => draft.add(grid, step)
     :hold => if last >= 0 { draft.change(grid, last, notes[last].with_other_length()) }

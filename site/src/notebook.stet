@@ -3,33 +3,64 @@ import json { Json }
 import ./chain { most_tricks }
 import ./tricks { Trick }
 
-pub data Notebook is Json { hunch: List<Trick> = [], ruled_out: List<Trick> = [] }
+// The journal goes by the hunch. Its rival is only tried in the corral.
+pub type Side = hunch | rival
 
-// Takes a trick out of the hunch, or adds it at the end if there's room.
-pub fn Notebook.toggle_suspicion(edit self, trick: Trick) {
-  if @hunch.has(trick) {
-    @hunch.retain(other => other != trick)
-  } else if @hunch.size < most_tricks {
-    @hunch.push(trick)
+pub data Notebook is Json {
+  hunch: List<Trick> = [],
+  rival: List<Trick> = [],
+  ruled_out: List<Trick> = [],
+}
+
+pub fn Notebook.tricks(self, side: Side) -> edit List<Trick> {
+  if side == :hunch { @hunch } else { @rival }
+}
+
+// Takes a trick out of one of the hunches, or adds it at the end if there's room.
+pub fn Notebook.toggle_suspicion(edit self, trick: Trick, side: Side = :hunch) {
+  claim if side == :hunch { @rival == old @rival } else { @hunch == old @hunch }
+  claim if @tricks(side).has(trick) { not @ruled_out.has(trick) }
+
+  edit tricks = @tricks(side)
+  if tricks.has(trick) {
+    tricks.retain(other => other != trick)
+  } else if tricks.size < most_tricks {
+    tricks.push(trick)
     @ruled_out.retain(other => other != trick)
   }
 }
 
 pub fn Notebook.toggle_ruling_out(edit self, trick: Trick) {
+  claim @ruled_out.has(trick) != old @ruled_out.has(trick)
+  claim if @ruled_out.has(trick) { not @hunch.has(trick) and not @rival.has(trick) }
+
   if @ruled_out.has(trick) {
     @ruled_out.retain(other => other != trick)
   } else {
     @ruled_out.push(trick)
     @hunch.retain(other => other != trick)
+    @rival.retain(other => other != trick)
   }
 }
 
-test "no trick is marked twice, and a hunch has at most three" (marks: List<(Trick, Bool)>) {
+pub fn Notebook.swap_hunches(edit self) {
+  self = Notebook { ..self, hunch: @rival, rival: @hunch }
+}
+
+type Mark = suspect(Trick, Side) | rule_out(Trick) | swap
+
+test "no trick is marked twice, and a hunch has at most three" (marks: List<Mark>) {
   var book = Notebook {}
-  for (trick, is_suspected) in marks {
-    if is_suspected { book.toggle_suspicion(trick) } else { book.toggle_ruling_out(trick) }
+  for mark in marks {
+    match mark {
+      :suspect(trick, side) => book.toggle_suspicion(trick, side: side)
+      :rule_out(trick) => book.toggle_ruling_out(trick)
+      :swap => book.swap_hunches()
+    }
   }
 
-  marked = book.hunch + book.ruled_out
-  expect book.hunch.size <= 3 and Set.of(marked).size == marked.size
+  for side in Side.all {
+    marked = book.tricks(side) + book.ruled_out
+    expect book.tricks(side).size <= 3 and Set.of(marked).size == marked.size
+  }
 }

@@ -106,10 +106,10 @@ test "the tame jackalope sings each step in the corral, unless it's muted" {
   tab = open_tab("/")
   for name in ["Uphill", "Gallop"] { tab.click("Suspect {name}") }
   practice(tab, "5- 7")
-  tab.click("Hear step 1")
+  tab.click("Hear the hunch’s step 1")
   expect last_played()
     == ["tame_jackalope 440 Hz at 0 for 600", "tame_jackalope 262 Hz at 600 for 300"]
-  tab.click("Hear step 2")
+  tab.click("Hear the hunch’s step 2")
   expect last_played() == [
     "tame_jackalope 440 Hz at 0 for 300",
     "tame_jackalope 440 Hz at 300 for 300",
@@ -120,7 +120,7 @@ test "the tame jackalope sings each step in the corral, unless it's muted" {
   expect tab.count(css(".song svg")) == 0
 
   plays = Speaker.play.calls.size
-  for button in ["Mute", "Hear step 1"] { tab.click(button) }
+  for button in ["Mute", "Hear the hunch’s step 1"] { tab.click(button) }
   expect Speaker.play.calls.size == plays
 }
 
@@ -130,7 +130,7 @@ test "leaving the corral stops a step, but not the wild jackalope" {
   sing(tab, "1 2 3")
   tab.click("Practice call 1")
   is_step = each(true, false)
-  if is_step { tab.click("Hear step 1") }
+  if is_step { tab.click("Hear the hunch’s step 1") }
   hushes = Speaker.hush.calls.size
   tab.click("Close")
   expect (Speaker.hush.calls.size > hushes) == is_step

@@ -7,7 +7,8 @@
   padding: clamp(0.75rem, 2vw, 1.5rem);
 }
 
-h2 { flex: 1 }
+.corral > header { margin: 0 }
+h2 { flex: 1; font-size: 1.2rem }
 .corral > p { margin-block: 0 0.75rem }
 
 .pens {
@@ -22,9 +23,5 @@ section header { display: flex; align-items: center; justify-content: space-betw
 h3 { font-size: 1.05rem }
 h4 { margin: 0; color: var(--faded-ink); font-size: 0.85rem }
 .row { --gap: 0.25rem }
-ol { margin: 0; padding: 0; list-style: none }
-.step { margin: 0; padding: 0.25rem 0 0.5rem; border-top: 1px dashed var(--pencil); font-size: 1rem }
-.step header { justify-content: start }
-.step button { margin-left: auto }
-
+.telling { min-height: 1.5em; font-weight: 600 }
 .real { padding: 0.4rem 0.6rem; border-radius: 8px; background: var(--paper-shade); font-size: 1rem }

@@ -4,14 +4,12 @@ import widgets/dialog { Dialog }
 import ../corral
 import ../draft
 import ../game
-import ../guide { name_of }
 import ../keys
-import ../sound/playback
-import ../steps { TrickStep }
+import ../notebook { Side }
 import ../tune { Tune, longest_call }
 import ./chart { Chart }
-import ./compared { Compared }
 import ./composer { Composer }
+import ./pen { Pen }
 import ./toolbar { MuteButton }
 
 pub view Corral() {
@@ -35,7 +33,7 @@ pub view Corral() {
     </p>
     <div class="pens">
       <Practiced real={@real}/>
-      <Pen real={@real}/>
+      for side in Side.all { <Pen side={side} real={@real}/> }
     </div>
   </Dialog>
 }
@@ -49,7 +47,17 @@ view Practiced(real: Tune?) {
     <Composer grid={:corral}/>
     <div class="row">
       <button class="ghost" on.click={draft.set([], grid: :corral)}>"Clear"</button>
+      <button class="ghost end" on.click={game.swap_hunches()}>
+        <Icon name={icons.arrow_left_right}/>"Swap hunches"
+      </button>
     </div>
+    <p class="telling" role="status">
+      match corral.tells_them_apart() {
+        some(true) => "This tune tells them apart."
+        some(false) => "This tune doesn’t tell them apart."
+        none => ""
+      }
+    </p>
     if real is some(answer) {
       <div class="real">
         <h4>"The real reply, from your journal"</h4>
@@ -57,48 +65,4 @@ view Practiced(real: Tune?) {
       </div>
     }
   </section>
-}
-
-view Pen(real: Tune?) {
-  live steps = corral.steps()
-
-  <section class="pen" aria-label="Your hunch">
-    <header><h3>"Your hunch"</h3></header>
-    <ol>
-      for at, step in @steps key at {
-        <StepRow
-          step={step}
-          number={at + 1}
-          on.hear={corral.hear(at)}
-          real={if at == @steps.size - 1 { real } else { none }}
-        />
-      }
-    </ol>
-  </section>
-}
-
-// Only a hunch's last step is held up against the real reply.
-view StepRow(step: TrickStep, number: Int, real: Tune?, on.hear) {
-  live label = "After {name_of(step.trick)}"
-  live lit = if playback.rehearsed == step.tune {
-    playback.sounding_place(:tame_jackalope)
-  } else {
-    none
-  }
-
-  <li class="step">
-    <header>
-      <h4>"{number}. {name_of(step.trick)}"</h4>
-      if step.is_unchanged { <span class="badge">"Unchanged"</span> }
-      <button
-        class="ghost icon small"
-        aria-label="Hear step {number}"
-        data-tip="Hear this step"
-        on.click={on.hear()}
-      >
-        <Icon name={icons.play}/>
-      </button>
-    </header>
-    <Compared tune={step.tune} real={real else step.tune} label={@label} lit={@lit}/>
-  </li>
 }

@@ -1,5 +1,7 @@
 import test_tabs { BrowserTab, css, open_tab }
-import ../helpers { Silence, coax_out, drawn, journal_size, marked_place, practice, sing, tap_in }
+import ../helpers {
+  Silence, coax_out, drawn, journal_size, marked_place, practice, sing, steps, tap_in,
+}
 import ../sound/speaker { Speaker }
 import ../tune { notes }
 
@@ -7,10 +9,6 @@ with test_tabs, Speaker = Silence {}
 
 fn suspect(tab: BrowserTab, names: [Str]) {
   for name in names { tab.click("Suspect {name}") }
-}
-
-fn steps(tab: BrowserTab) -> List<Text> {
-  List.filled_by(tab.count(css(".step")), at => drawn(tab, ".step:nth-child({at + 1})"))
 }
 
 test "a tune is drawn after each trick, and practice adds nothing to the journal" {

@@ -3,7 +3,7 @@
 .fit { color: var(--rust); font-weight: 600 }
 .fit.full { color: var(--sage) }
 
-.hunch :global(ul) {
+ul.chips {
   display: flex;
   flex-wrap: wrap;
   gap: 0.3rem;
@@ -12,7 +12,7 @@
   padding: 0;
 }
 
-.hunch :global(li) {
+.chips :global(li) {
   display: flex;
   align-items: center;
   gap: 0;
@@ -25,7 +25,7 @@
 
 .name { font-size: 0.82rem; font-weight: 600 }
 
-.hunch :global(button) {
+.chips :global(button) {
   display: grid;
   place-content: center;
   width: 20px;

@@ -52,7 +52,7 @@ async function sing(call) {
 
 async function practice(call) {
   await tapIn(call.split(" "));
-  for (const button of ["Suspect Backtrack", "Practice it", "Mute", "Hear step 1"]) await click(button);
+  for (const button of ["Suspect Backtrack", "Practice it", "Mute", "Hear the hunch’s step 1"]) await click(button);
 }
 
 // The sound comes back on during the last reply, so that only the encore is heard.

@@ -1,0 +1,91 @@
+// One hunch in the corral, with the steps that it makes of the tune.
+import icons { Icon }
+import widgets/menus { CheckboxItem, Menu }
+import ../chain { most_tricks }
+import ../corral
+import ../game
+import ../guide { name_of }
+import ../notebook { Side }
+import ../sound/playback
+import ../steps { TrickStep }
+import ../tricks { Trick }
+import ../tune { Tune }
+import ./compared { Compared }
+import ./hunch { Chips, Fit }
+
+table title_of(side: Side) -> Str {
+  :hunch => "Your hunch"
+  :rival => "The rival"
+}
+
+pub view Pen(side: Side, real: Tune?) {
+  live steps = corral.steps(side)
+
+  <section class="pen for-{side.name}" aria-label={title_of(side)} tabindex="-1">
+    <header>
+      <h3>{title_of(side)}</h3>
+      <Fit side={side}/>
+      <Chooser side={side}/>
+    </header>
+    if game.notebook.tricks(side).is_empty() {
+      <p class="aside">"Choose up to three tricks, in the order you think they act."</p>
+    } else {
+      <Chips side={side}/>
+      if corral.tune.is_empty() { <p class="aside">"Tap in a tune to see its steps."</p> }
+    }
+    <ol>
+      for at, step in @steps key at {
+        <StepRow
+          side={side}
+          step={step}
+          at={at}
+          real={if at == @steps.size - 1 { real } else { none }}
+        />
+      }
+    </ol>
+  </section>
+}
+
+view Chooser(side: Side) {
+  live chosen = game.notebook.tricks(side)
+
+  <Menu class="small" aria-label="Tricks for the {side.name}">
+    view label() { <Icon name={icons.plus}/>"Tricks" }
+    for trick in Trick.all {
+      <CheckboxItem
+        checked={@chosen.has(trick)}
+        disabled={not @chosen.has(trick) and @chosen.size >= most_tricks}
+        on.click={game.toggle_suspicion(trick, side: side)}
+      >
+        {name_of(trick)}
+        if game.notebook.ruled_out.has(trick) { <small class="aside">" (ruled out)"</small> }
+      </CheckboxItem>
+    }
+  </Menu>
+}
+
+// Only a hunch's last step is held up against the real reply.
+view StepRow(side: Side, step: TrickStep, at: Int, real: Tune?) {
+  live label = "After {name_of(step.trick)}"
+  live lit = if playback.rehearsed == step.tune {
+    playback.sounding_place(:tame_jackalope)
+  } else {
+    none
+  }
+
+  <li class="step">
+    <header>
+      <h4>"{at + 1}. {name_of(step.trick)}"</h4>
+      if step.is_unchanged { <span class="badge">"Unchanged"</span> }
+      <button
+        class="ghost icon small"
+        aria-label="Hear the {side.name}’s step {at + 1}"
+        data-tip="Hear this step"
+        on.click={corral.hear(side, at)}
+      >
+        <Icon name={icons.play}/>
+      </button>
+    </header>
+    <Compared tune={step.tune} real={real else step.tune} label={@label} lit={@lit}/>
+  </li>
+}
