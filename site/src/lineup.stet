@@ -12,6 +12,13 @@ const probe_count = 16
 // none has a trick that makes no difference.
 const jackalopes = distinct_chains()
 
+const probes = probe_calls()
+
+// slow/alike.stet checks that two chains which agree on the probes agree on every call.
+pub fn sing_alike(one: [Trick], other: [Trick]) -> Bool {
+  probes.all(call => reply(one, call) == reply(other, call))
+}
+
 pub fn with_trick_count(count: Int) -> List<Chain> {
   jackalopes.filter(tricks => tricks.size == count)
 }
@@ -37,10 +44,9 @@ spec fn fits(suspect: Chain, secret: Chain, calls: [Tune]) -> Bool {
 }
 
 fn distinct_chains() -> List<Chain> {
-  calls = probe_calls()
   var by_replies = Map<List<Tune>, Chain>()
   for tricks in all_chains() {
-    replies = calls.map(call => reply(tricks, call))
+    replies = probes.map(call => reply(tricks, call))
     if not by_replies.has(replies) { by_replies[replies] = tricks }
   }
 
@@ -48,7 +54,7 @@ fn distinct_chains() -> List<Chain> {
 }
 
 // Every chain that uses no trick twice, with the shorter ones first.
-fn all_chains() -> List<List<Trick>> {
+pub fn all_chains() -> List<List<Trick>> {
   var found = List<List<Trick>>()
   var longest: List<List<Trick>> = [[]]
   for _ in 0..most_tricks {

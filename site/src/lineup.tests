@@ -25,7 +25,6 @@ test "chains that count as one jackalope agree on other calls too" {
     })
   })
 
-  probes = probe_calls()
   for _, alike in all_chains().group_by(tricks => probes.map(call => reply(tricks, call))) {
     for tricks in alike[1..] {
       expect calls.all(call => reply(tricks, call) == reply(alike[0], call))
