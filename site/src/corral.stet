@@ -1,23 +1,32 @@
 // The practice corral, where a tame jackalope sings by the player's hunches.
 import widgets/toasts
 import ./canyon { Number }
-import ./draft
+import ./draft { Grid }
 import ./game
 import ./notebook { Side }
 import ./sound/playback
 import ./steps { TrickStep }
+import ./telling { telling_call }
+import ./tricks { Trick }
 import ./tune { Tune }
 
 // The canyon whose corral the player has gone into.
 var entered: Number? = none
 
+// These two hunches were found to have no telling call.
+var found_alike: List<List<Trick>> = []
+
 pub live is_shut = game.current.stage() == :coaxing
 pub live is_open = @entered == game.here.number and not @is_shut
 pub live tune = draft.notes_in(:corral)
 
+live hunches = Side.all.map(side => game.notebook.tricks(side))
+pub live has_two_hunches = @hunches.all(hunch => not hunch.is_empty())
+pub live always_sing_alike = @found_alike == @hunches
+
 live wants_steps = @is_open
   and not @tune.is_empty()
-  and Side.all.any(side => not game.notebook.tricks(side).is_empty())
+  and @hunches.any(hunch => not hunch.is_empty())
 
 // The hunt gives no steps until it has the tune as tried, and that takes the newest save. So a tab
 // that has missed the start of a round finds out before it shows any.
@@ -59,10 +68,26 @@ pub fn enter() { @entered = game.here.number }
 
 pub fn leave() {
   @entered = none
+  @found_alike = []
   playback.end_rehearsal()
 }
 
 pub fn bring(call: Tune) {
   draft.set(call, grid: :corral)
   enter()
+}
+
+pub fn find_telling_call() {
+  if telling_call(game.notebook.hunch, game.notebook.rival) is some(call) {
+    draft.set(call, grid: :corral)
+  } else {
+    @found_alike = @hunches
+  }
+}
+
+pub fn copy_to_grid() {
+  leave()
+  game.leave_verdict()
+  draft.set(@tune)
+  Window.focus(Grid.turn.id)
 }

@@ -46,16 +46,27 @@ view Practiced(real: Tune?) {
     </header>
     <Composer grid={:corral}/>
     <div class="row">
+      <button
+        disabled={corral.tune.is_empty() or game.current.stage() == :won}
+        on.click={corral.copy_to_grid()}
+      >
+        <Icon name={icons.pencil}/>"Copy to the grid"
+      </button>
       <button class="ghost" on.click={draft.set([], grid: :corral)}>"Clear"</button>
-      <button class="ghost end" on.click={game.swap_hunches()}>
+    </div>
+    <div class="row">
+      <button disabled={not corral.has_two_hunches} on.click={corral.find_telling_call()}>
+        <Icon name={icons.search}/>"Find a telling call"
+      </button>
+      <button class="ghost" on.click={game.swap_hunches()}>
         <Icon name={icons.arrow_left_right}/>"Swap hunches"
       </button>
     </div>
     <p class="telling" role="status">
-      match corral.tells_them_apart() {
-        some(true) => "This tune tells them apart."
-        some(false) => "This tune doesn’t tell them apart."
-        none => ""
+      if corral.always_sing_alike {
+        "They always sing alike, so no call tells them apart."
+      } else if corral.tells_them_apart() is some(does) {
+        if does { "This tune tells them apart." } else { "This tune doesn’t tell them apart." }
       }
     </p>
     if real is some(answer) {

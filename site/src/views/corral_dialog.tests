@@ -1,6 +1,7 @@
 import test_tabs { BrowserTab, css, open_tab }
 import ../helpers {
-  Silence, coax_out, drawn, journal_size, marked_place, practice, sing, steps, tap_in,
+  Silence, choose_tricks, coax_out, newest_reply, predict, drawn, journal_size, marked_place,
+  practice, sing, steps, tap_in,
 }
 import ../sound/speaker { Speaker }
 import ../tune { notes }
@@ -79,7 +80,7 @@ test "the corral is open after a win, which practice leaves as it was" {
   coax_out(tab, [:backtrack])
   suspect(tab, ["Uphill"])
   practice(tab, "1 2 3")
-  expect steps(tab) == ["2 3 4"]
+  expect steps(tab) == ["2 3 4"] and tab.is_disabled("Copy to the grid")
   tab.click("Close")
   tab.reload()
   expect tab.count(css(".earned")) == 3
@@ -96,4 +97,47 @@ test "neither a reload nor another canyon keeps the corral's tune" {
   expect tab.count(css(".corral")) == 0
   tab.click("Corral")
   expect tab.count(css(".corral .column")) == 0
+}
+
+test "a telling call is found once there are two hunches, and one press takes it to the grid" {
+  tab = open_tab("/?canyon=8")
+  sing(tab, "1 3 5-")
+  suspect(tab, ["Backtrack", "Hiccup", "Waterhole"])
+  tab.click("Practice call 1")
+  expect tab.is_disabled("Find a telling call")
+  choose_tricks(tab, "rival", ["Hiccup", "Backtrack", "Waterhole"])
+  tab.click("Find a telling call")
+  expect steps(tab) == ["4 1", "4 1 1", "4 7 7"] and steps(tab, side: "rival").last() == "4 4 7"
+  expect tab.is_visible("This tune tells them apart.")
+
+  plays = Speaker.play.calls.size
+  tab.press_in("Copy to the grid", "enter")
+  expect tab.is_visible("2 of 6 notes")
+    and journal_size(tab) == 1
+    and Speaker.play.calls.size == plays
+  tab.press("enter")
+  expect newest_reply(tab) == "Reply: fa, fa, ti"
+}
+
+test "hunches that always sing alike are said to, until one changes, and the tune stays" {
+  tab = open_tab("/")
+  suspect(tab, ["Backtrack", "Uphill"])
+  practice(tab, "2 6-")
+  choose_tricks(tab, "rival", ["Uphill", "Backtrack"])
+  tab.click("Find a telling call")
+  expect tab.texts(css(".telling")) == ["They always sing alike, so no call tells them apart."]
+  expect steps(tab) == ["6- 2", "7- 3"]
+  tab.click("Drop Uphill")
+  expect tab.texts(css(".telling")) == ["This tune tells them apart."]
+}
+
+test "a missed final call can be practiced, and copied to the grid over its verdict" {
+  tab = open_tab("/?canyon=8")
+  sing(tab, "1 5 6-")
+  tab.click("Coax it out")
+  predict(tab, notes("1"))
+  tab.click("Practice call 2")
+  expect drawn(tab, ".real") == "1- 1- 1- 4 2"
+  tab.click("Copy to the grid")
+  expect tab.is_visible("4 of 6 notes") and tab.is_focused(css("#composer"))
 }
