@@ -3,11 +3,11 @@ import ../difference { Difference, Kind, first_difference }
 import ../tune { Tune }
 import ./chart { Chart }
 
-pub view Compared(tune: Tune, real: Tune, label: Str, lit: Int? = none) {
+pub view Compared(tune: Tune, real: Tune, label: Str, lit: Int? = none, wraps: Bool = false) {
   live difference = first_difference(tune, real)
 
   <div class="compared">
-    <Chart tune={tune} label={label} lit={lit} marked={@difference?.place}/>
+    <Chart tune={tune} label={label} lit={lit} marked={@difference?.place} wraps={wraps}/>
     if @difference is some(difference) { <Caption difference={difference}/> }
   </div>
 }

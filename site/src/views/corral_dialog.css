@@ -8,7 +8,7 @@
 }
 
 .corral > header { margin: 0 }
-h2 { flex: 1; font-size: 1.2rem }
+h2 { flex: 1; font-size: 1.2rem; outline: none }
 .corral > p { margin-block: 0 0.75rem }
 
 .pens {

@@ -22,7 +22,7 @@ pub view Corral() {
     on.keydown={keys.press(event)}
   >
     <header>
-      <h2>"Practice corral"</h2>
+      <h2 tabindex="-1" autofocus>"Practice corral"</h2>
       <MuteButton class="ghost"/>
       <button class="ghost icon" aria-label="Close" on.click={corral.leave()}>
         <Icon name={icons.x}/>
@@ -72,7 +72,7 @@ view Practiced(real: Tune?) {
     if real is some(answer) {
       <div class="real">
         <h4>"The real reply, from your journal"</h4>
-        <Chart tune={answer} label="Real reply"/>
+        <Chart tune={answer} label="Real reply" wraps/>
       </div>
     }
   </section>

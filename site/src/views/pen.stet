@@ -86,6 +86,6 @@ view StepRow(side: Side, step: TrickStep, at: Int, real: Tune?) {
         <Icon name={icons.play}/>
       </button>
     </header>
-    <Compared tune={step.tune} real={real else step.tune} label={@label} lit={@lit}/>
+    <Compared tune={step.tune} real={real else step.tune} label={@label} lit={@lit} wraps/>
   </li>
 }
