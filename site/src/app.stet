@@ -34,8 +34,11 @@ claim before playback.answer(call, sung, _) {
 
 // The corral's steps come only from a hunt, which gives none for a tune that it could still ask.
 claim never uses steps_of except [Hunt.steps_for]
+
 claim before playback.rehearse(sung) {
-  any Hunt.steps_for(_, _, _) returned given { any step in given { step.tune == sung } }
+  any Hunt.steps_for(_, _, _) returned given {
+    any step in given { step.tune == sung }
+  }
 }
 
 // Nothing gets at the secret by playing a spare copy of the hunt, apart from these moves.

@@ -16,6 +16,20 @@ test "the page fits a phone, a tablet and a laptop, even with a very long reply"
   }
 }
 
+test "the corral and its buttons fit a phone, a tablet and a laptop" {
+  set_time_limit(120s)
+  tab = open_tab("/?canyon=9")
+  sing(tab, "1 3 5 7 5 3")
+  for button in ["Suspect Stepping Stone", "Suspect Horse Trade", "Add do", "Practice call 1"] {
+    tab.click(button)
+  }
+
+  for width in [320, 390, 800, 1200] {
+    tab.resize(width, 800)
+    for part in ["html", ".corral"] { expect not tab.overflows_horizontally(css(part)) }
+  }
+}
+
 test "on every screen, each tooltip is on something that the keyboard can reach" {
   tab = open_tab("/")
   mouse_only = css("[data-tip]:not(button, [tabindex='0'])")
@@ -28,7 +42,9 @@ test "on every screen, each tooltip is on something that the keyboard can reach"
       predict(tab, notes("1"))
       tab.click("Keep listening")
       coax_out(tab, [:backtrack])
-      for button in ["Canyons", "Close", "How to play"] { tab.click(button) }
+      for button in ["Practice call 1", "Close", "Canyons", "Close", "How to play"] {
+        tab.click(button)
+      }
     },
   )
 }
@@ -37,6 +53,7 @@ test "nothing that's clicked or typed at random breaks the page" {
   set_time_limit(120s)
   tab = open_tab("/?canyon=7")
   sing(tab, "1 2")
-  if each(false, true) { tab.click("Coax it out") }
+  buttons: List<Text> = each([], ["Coax it out"], ["Suspect Hiccup", "Practice call 1"])
+  for button in buttons { tab.click(button) }
   tab.run_random_steps(50)
 }

@@ -217,6 +217,24 @@ test "a round that the first release saved goes on" {
   expect final_call(tab) == notes("7 5- 6- 3") and newest_reply(tab) == "Reply: long sol, mi, do"
 }
 
+test "a round that was saved before the corral keeps its notebook and its tried calls" {
+  tried = `"earlier_calls":[[{"step":2,"beats":2}]]`
+  marks = `"hunch":["howl","uphill"],"ruled_out":["gallop"]`
+  old_save = first_release_save
+    .replace(`"hint_count":0`, `"hint_count":1,` + tried)
+    .replace(`"hunch":[],"ruled_out":[]`, marks)
+  tab = open_tab("/")
+  tab.store(:local, "jackalope.travels", old_save)
+  tab.reload()
+  expect final_call(tab) == notes("7 5- 6- 3") and tab.is_disabled("Corral")
+  expect tab.texts(css(".hunch .name")) == ["Howl", "Uphill"] and tab.count(css(".hint")) == 1
+  expect tab.texts(css(".ruled-out h3")) == ["Gallop"]
+
+  for button in ["Back off", "Practice call 1"] { tab.click(button) }
+  expect helpers.steps(tab) == ["1 3 5-", "2 4 6-"] and tab.count(css(".for-rival .name")) == 0
+  expect tab.stored(:local, "jackalope.travels")?.contains(tried) == true
+}
+
 test "the player is told if there are no fair calls to ask" {
   tab = open_tab("/")
   helpers.sing(tab, "1 2")

@@ -60,7 +60,7 @@ test "no trick is marked twice, and a hunch has at most three" (marks: List<Mark
   }
 
   for side in Side.all {
-    marked = book.tricks(side) + book.ruled_out
+    marked = book.tricks(side) + copy book.ruled_out
     expect book.tricks(side).size <= 3 and Set.of(marked).size == marked.size
   }
 }

@@ -26,6 +26,10 @@ pub view Help(on.close) {
         "Some tricks sleep until they meet a leap, a skip, a repeat or a long note. Try a single note, and then change one thing at a time."
       </li>
       <li>
+        <b>"Practice. "</b>
+        "In the corral, a tame jackalope sings any tune by your hunch, a trick at a time. Add a rival hunch, and it can find a call that tells the two apart. Practice is free, but a tune that you practice counts as tried, and the corral is shut during final calls."
+      </li>
+      <li>
         <b>"Coax. "</b>
         "Predict its replies to three calls that you haven’t tried. Between them, they wake every trick it knows. Miss one, and you start a new three."
       </li>
