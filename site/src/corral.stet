@@ -24,9 +24,7 @@ live hunches = Side.all.map(side => game.notebook.tricks(side))
 pub live has_two_hunches = @hunches.all(hunch => not hunch.is_empty())
 pub live always_sing_alike = @found_alike == @hunches
 
-live wants_steps = @is_open
-  and not @tune.is_empty()
-  and @hunches.any(hunch => not hunch.is_empty())
+live wants_steps = @is_open and not @tune.is_empty() and @hunches.any(hunch => not hunch.is_empty())
 
 // The hunt gives no steps until it has the tune as tried, and that takes the newest save. So a tab
 // that has missed the start of a round finds out before it shows any.

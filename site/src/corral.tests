@@ -104,3 +104,13 @@ test "a tab that missed another's practice doesn't ask that tune" {
 
   expect not final_calls(tab).has(notes("6 4 7- 7-"))
 }
+
+test "a practiced tune isn't asked even if the browser won't save it" {
+  tab = ready_to_coax()
+  tab.click("Suspect Uphill")
+  tab.set_storage_full(true)
+  practice(tab, "6 4 7- 7-")
+  expect tab.count(css(".step")) == 1
+  for button in ["Close", "Coax it out"] { tab.click(button) }
+  expect final_call(tab) != notes("6 4 7- 7-")
+}

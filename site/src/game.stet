@@ -122,7 +122,8 @@ pub fn replay(call: Tune) {
 }
 
 pub fn start_coaxing() {
-  // Backing off and starting again brings the same calls, until the journal grows.
+  // Backing off and starting again brings the same calls, until the journal grows or one of them is
+  // practiced.
   seed = @here.number * 1000 + @entries.size
   change(it => it.hunt.start_coaxing(seed))
   if @current.stage() == :calling {
