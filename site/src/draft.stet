@@ -7,8 +7,8 @@ import ./sound/playback
 import ./tune { Note, Step, Tune, longest_call }
 
 pub table Grid | id: Literal {
-  turn | "composer"
-  corral | "corral-composer"
+  turn         | "composer"
+  corral       | "corral-composer"
 }
 
 var call: Tune = []
@@ -26,9 +26,13 @@ task start_each_guess_afresh {
   @guess = []
 }
 
-pub fn notes_in(grid: Grid) -> Tune { if grid == :corral { @practice } else { @notes } }
+pub fn notes_in(grid: Grid) -> Tune {
+  if grid == :corral { @practice } else { @notes }
+}
 
-pub fn room_in(grid: Grid) -> Int { if grid == :corral { longest_call } else { @room } }
+pub fn room_in(grid: Grid) -> Int {
+  if grid == :corral { longest_call } else { @room }
+}
 
 pub fn set(tune: Tune, grid: Grid = :turn) {
   if grid == :corral { @practice = tune } else if @is_guess { @guess = tune } else { @call = tune }

@@ -52,7 +52,9 @@ pub fn steps(tab: BrowserTab, side: Str = "hunch") -> List<Text> {
 
 // The chart inside an element, written as `notes` reads it.
 pub fn drawn(tab: BrowserTab, within: Str) -> Text {
-  read_chart(tab, within).map(note => "{note.step}{if note.is_long() { "-" } else { "" }}").join(" ")
+  read_chart(tab, within)
+    .map(note => "{note.step}{if note.is_long() { "-" } else { "" }}")
+    .join(" ")
 }
 
 // Reads a tune off the page, as a screen reader would.

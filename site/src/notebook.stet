@@ -43,9 +43,7 @@ pub fn Notebook.toggle_ruling_out(edit self, trick: Trick) {
   }
 }
 
-pub fn Notebook.swap_hunches(edit self) {
-  self = Notebook { ..self, hunch: @rival, rival: @hunch }
-}
+pub fn Notebook.swap_hunches(edit self) { self = Notebook { ..self, hunch: @rival, rival: @hunch } }
 
 type Mark = suspect(Trick, Side) | rule_out(Trick) | swap
 

@@ -16,7 +16,14 @@ pub view Calling() {
     <Composer/>
     <div class="row">
       <button class="primary" disabled={@is_empty}><Icon name={icons.music}/>"Sing it"</button>
-      <button type="button" class="ghost icon" aria-label="Practice it" data-tip="Practice it in the corral" disabled={@is_empty} on.click={corral.bring(draft.notes)}>
+      <button
+        type="button"
+        class="ghost icon"
+        aria-label="Practice it"
+        data-tip="Practice it in the corral"
+        disabled={@is_empty}
+        on.click={corral.bring(draft.notes)}
+      >
         <Icon name={icons.fence}/>
       </button>
       <button type="button" class="ghost" disabled={@is_empty} on.click={draft.set([])}>

@@ -73,10 +73,14 @@ pub view Chart(
         <line class="rule" x2={@width} y1={y} y2={y}/>
       }
     }
-    if marked is some(place) { <Mark slot={@slots[place]} step={tune.get(place)?.step}/> }
+    if marked is some(place) {
+      <Mark slot={@slots[place]} step={tune.get(place)?.step}/>
+    }
     for at in 1..tune.size - to_come {
       (from, to) = (shape_at(at - 1), shape_at(at))
-      if @slots[at].left > 0 { <line class="contour" x1={from.x} y1={from.y} x2={to.x} y2={to.y}/> }
+      if @slots[at].left > 0 {
+        <line class="contour" x1={from.x} y1={from.y} x2={to.x} y2={to.y}/>
+      }
     }
     for at, note in tune key at {
       <NoteMark

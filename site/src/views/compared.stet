@@ -14,13 +14,15 @@ pub view Compared(tune: Tune, real: Tune, label: Str, lit: Int? = none, wraps: B
 
 // The chart's mark in words, which is what a screen reader says of it.
 pub view Caption(difference: Difference) {
-  <p class="difference">"Goes wrong at note {difference.place + 1}: {in_words(difference.kind)}."</p>
+  <p class="difference">
+    "Goes wrong at note {difference.place + 1}: {in_words(difference.kind)}."
+  </p>
 }
 
 table in_words(kind: Kind) -> Str {
-  :pitch => "another pitch"
-  :length => "another length"
+  :pitch            => "another pitch"
+  :length           => "another length"
   :pitch_and_length => "another pitch and length"
-  :ran_out => "it has run out"
-  :ran_on => "the real reply has run out"
+  :ran_out          => "it has run out"
+  :ran_on           => "the real reply has run out"
 }

@@ -11,11 +11,16 @@
 h2 { flex: 1; font-size: 1.2rem; outline: none }
 .corral > p { margin-block: 0 0.75rem }
 
-.pens {
-  display: grid;
-  grid-template-columns: repeat(auto-fit, minmax(min(19rem, 100%), 1fr));
-  align-items: start;
-  gap: 1rem;
+.pens { display: grid; grid-template-columns: minmax(0, 1fr); align-items: start; gap: 1rem }
+
+/* The two hunches stay side by side for as long as there's room. */
+@media (700px < width <= 1060px) {
+  .pens { grid-template-columns: repeat(2, minmax(0, 1fr)) }
+  .practiced { grid-column: span 2 }
+}
+
+@media (width > 1060px) {
+  .pens { grid-template-columns: repeat(3, minmax(0, 1fr)) }
 }
 
 section { display: grid; grid-template-columns: minmax(0, 1fr); gap: 0.5rem; outline: none }

@@ -7,6 +7,5 @@ ol { margin: 0; padding: 0; list-style: none }
 .step button { margin-left: auto }
 .badge { background: var(--paper-shade) }
 
-.pen :global(.floating-panel) { background: var(--paper) }
 .pen :global([role="menuitemcheckbox"]) { background-color: transparent }
 .pen :global([role="menuitemcheckbox"]:focus) { background-color: var(--pencil) }

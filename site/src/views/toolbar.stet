@@ -10,7 +10,12 @@ pub view Toolbar() {
   var shows_help = false
 
   <nav aria-label="Game">
-    <button aria-label="Corral" disabled={corral.is_shut} data-tip={if corral.is_shut { "Shut during final calls" } else { "Try out your hunches" }} on.click={corral.enter()}>
+    <button
+      aria-label="Corral"
+      disabled={corral.is_shut}
+      data-tip={if corral.is_shut { "Shut during final calls" } else { "Try out your hunches" }}
+      on.click={corral.enter()}
+    >
       <Icon name={icons.fence}/><span class="wide-only">"Corral"</span>
     </button>
     <button aria-label="Canyons" on.click={@shows_map = true}>
