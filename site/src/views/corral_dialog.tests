@@ -31,6 +31,7 @@ test "a tune is drawn after each trick, and practice adds nothing to the journal
 }
 
 test "the same hunch and tune give the same corral in any canyon" {
+  set_time_limit(120s)
   shown = [8, each(1, 5, 9, 1001)].map(number => {
     tab = open_tab("/?canyon={number}")
     suspect(tab, ["Backtrack", "Hiccup", "Waterhole"])

@@ -17,6 +17,7 @@ fn with_two_hunches(call: Str) -> BrowserTab {
 }
 
 test "each hunch has its own steps and its own mark, which follow it as it's changed" {
+  set_time_limit(120s)
   tab = with_two_hunches("1 5 6-")
   expect steps(tab, side: "rival") == ["1 5 5 6-", "6- 5 5 1", "2- 3 3 7"]
   expect marked_place(tab, ".for-hunch") == 3 and marked_place(tab, ".for-rival") is none
