@@ -21,9 +21,11 @@ pub type Hunt {
   final_calls: List<Tune> = [],
   guesses: List<Tune> = [],
   hint_count: Size = 0,
-  // These are tried though the journal may not have them. They were practiced in the corral, or
-  // answered before the player started over.
+  // These are tried though the journal may not have them. They were practiced in the corral, taken
+  // back, or answered before the player started over.
   earlier_calls: List<Tune> = [],
+  // The one call that has been taken back since the hunt last started.
+  pub readonly taken_back: Tune? = none,
 }
   // The final calls are untried, none comes back unchanged, and together they trigger every trick.
   claim @final_calls.is_empty() or are_fair(@final_calls, @secret, calls_in(@journal))
@@ -47,6 +49,20 @@ pub type Hunt {
     if old @stage() == :won { identical(self, old self) }
   }
   claim every method except [predict] { @right_so_far() <= old @right_so_far() }
+  // Only these two take anything out of the journal, or change whether there's still a chance to.
+  claim every method except [take_back, start_over] {
+    @entries().starts_with(old @entries()) and @taken_back == old @taken_back
+  }
+  // Once the chance is used, it stays used, and the journal loses nothing more.
+  claim every method except [start_over] {
+    if old @taken_back is not none {
+      @taken_back is not none and @entries().starts_with(old @entries())
+    }
+  }
+  // Nobody gets rid of a prediction, right or wrong, without starting over.
+  claim every method except [start_over] {
+    every at, entry in old @entries() { entry.guess is none or @entries().get(at) == entry }
+  }
 
 pub Hunt is Json
 
@@ -57,6 +73,7 @@ pub fn Hunt.new(secret: Chain) -> Hunt {
     and result.stage() == :calling
     and result.entries().is_empty()
     and result.hints().is_empty()
+    and result.taken_back is none
 
   Hunt { secret }
 }
@@ -163,6 +180,36 @@ pub fn Hunt.sing(edit self, call: Tune) {
   if not calls_in(@journal).has(call) { @journal.push(Entry { call }) }
 }
 
+pub fn Hunt.can_take_back(self, call: Tune) -> Bool {
+  claim result
+    == (@stage() == :calling
+      and @taken_back is none
+      and @entries().last() is some(newest)
+      and newest.call == call
+      and newest.guess is none)
+
+  @stage() == :calling and @taken_back is none and @journal.last() == Entry { call }
+}
+
+// Another tab may have moved on since the player saw `call`, so this returns false, and does
+// nothing, unless that call can still be taken back. Its reply has been heard, so it stays tried.
+pub fn Hunt.take_back(edit self, call: Tune) -> ignorable Bool {
+  claim result == old @can_take_back(call)
+  claim if result {
+    old @entries() == @entries() + [Entry { call }] and @taken_back == call and @stage() == :calling
+  } else {
+    identical(self, old self)
+  }
+
+  claim every other: Tune { @has_tried(other) == old @has_tried(other) }
+
+  if not @can_take_back(call) { return false }
+  if not @earlier_calls.has(call) { @earlier_calls.push(call) }
+  @journal.truncate(@journal.size - 1)
+  @taken_back = call
+  true
+}
+
 // Whether the corral may show a tune's steps, which it mustn't while that could be a final call.
 pub fn Hunt.allows_steps(self, call: Tune) -> Bool {
   claim result == (@stage() != :coaxing and @has_tried(call))
@@ -245,7 +292,7 @@ pub fn Hunt.start_over(edit self) {
   claim every call in @earlier_calls { old @has_tried(call) }
 
   answered = calls_in(@entries()).filter(call => not @earlier_calls.has(call))
-  self = Hunt { secret: @secret, earlier_calls: @earlier_calls + answered }
+  self = Hunt { secret: @secret, earlier_calls: @earlier_calls + answered, taken_back: none }
 }
 
 // This is only here to be proved: a player who knows the tricks wins a round in three predictions.

@@ -132,7 +132,57 @@ test "practice after a win keeps the win, even of a final call, and outlasts sta
   expect hunt.allows_steps(call)
 }
 
-type Move = sing(Tune) | start | answer | miss | stop | peek | crib | start_over | reload
+test "only the newest call can be taken back, and only once until starting over" {
+  var hunt = Hunt([:backtrack])
+  expect not hunt.take_back([])
+  for call in ["1 2", "1 4", "1 2"] { hunt.sing(notes(call)) }
+  expect not hunt.take_back(notes("1 2")) and hunt.take_back(notes("1 4"))
+  expect calls_in(hunt.entries()) == [notes("1 2")] and hunt.reply_to(notes("1 4")) is none
+
+  hunt = json.decode<Hunt>(json.encode(hunt))
+  expect not hunt.take_back(notes("1 2"))
+  hunt.sing(notes("1 4"))
+  expect not hunt.take_back(notes("1 4")) and hunt.entries().size == 2
+
+  hunt.start_over()
+  hunt.sing(notes("1 4"))
+  expect hunt.take_back(notes("1 4")) and hunt.earlier_calls == [notes("1 4"), notes("1 2")]
+}
+
+test "a prediction can't be taken back, and nor can the call under it" {
+  var hunt = Hunt([:backtrack])
+  hunt.sing(notes("1 2"))
+  hunt.start_coaxing(1)
+  asked = question_of(hunt)
+  hunt.predict(asked, each(asked.reversed(), notes("1")))
+  hunt.stop_coaxing()
+  hunt.sing(asked)
+  expect not hunt.take_back(asked) and not hunt.take_back(notes("1 2"))
+  expect hunt.entries().size == 2 and hunt.taken_back is none
+}
+
+test "a final call can't be tried out, taken back and then predicted" {
+  var hunt = coaxing_backtrack()
+  peeked = question_of(hunt)
+  hunt.stop_coaxing()
+  hunt.sing(peeked)
+  expect hunt.take_back(peeked)
+  if each(false, true) { hunt.start_over() }
+  hunt.start_coaxing(1)
+  expect hunt.stage() == :coaxing and not hunt.final_calls.has(peeked)
+}
+
+type Move =
+  | sing(Tune)
+  | start
+  | answer
+  | miss
+  | stop
+  | peek
+  | crib
+  | take_back
+  | start_over
+  | reload
 
 // The seed is always the same, so that each round would ask the same calls if it were allowed to.
 test "however a hunt goes, no final call has been tried before" (pick: u16, moves: List<Move>) {
@@ -146,6 +196,7 @@ test "however a hunt goes, no final call has been tried before" (pick: u16, move
       :start => hunt.start_coaxing(1)
       :stop => hunt.stop_coaxing()
       :start_over => hunt.start_over()
+      :take_back => if hunt.entries().last() is some(newest) { hunt.take_back(copy newest.call) }
       :reload => hunt = json.decode<Hunt>(json.encode(hunt))
       :sing(call) => {
         if hunt.stage() == :calling { tried.push(call) }

@@ -7,11 +7,12 @@ import ./tune { Tune }
 
 pub data Visit is Json { hunt: Hunt, notebook: Notebook = Notebook {} }
 
-// Whether starting over would erase anything.
+// Whether starting over would erase anything, or give back the chance to take a call back.
 pub fn Visit.has_progress(self) -> Bool {
   @hunt.stage() != :calling
     or not @hunt.entries().is_empty()
     or not @hunt.hints().is_empty()
+    or @hunt.taken_back is not none
     or @notebook != Notebook {}
 }
 
