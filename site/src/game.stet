@@ -113,6 +113,18 @@ pub fn sing(call: Tune) {
   replay(call)
 }
 
+// Returns false if another tab has moved on. The save is then left as it is, which `change`
+// wouldn't do, since it always makes this the last canyon played.
+pub fn take_back(call: Tune) -> Bool {
+  place = copy @here
+  @saved.change(it => {
+    var changed = it.visit(place)
+    if not changed.hunt.take_back(call) { return false }
+    it.record(place.number, changed)
+    true
+  })
+}
+
 pub fn reply_to(call: Tune) -> Tune? { @current.reply_to(call) }
 
 // Nothing is played for a call that isn't in the journal, such as one that came too late, after

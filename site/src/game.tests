@@ -235,6 +235,14 @@ test "a round that was saved before the corral keeps its notebook and its tried 
   expect tab.stored(:local, "jackalope.travels")?.contains(tried) == true
 }
 
+test "a hunt that was saved before calls could be taken back has its chance" {
+  tab = open_tab("/")
+  tab.store(:local, "jackalope.travels", first_release_save)
+  tab.reload()
+  for button in ["Back off", "Take it back"] { tab.click(button) }
+  expect journal_size(tab) == 0 and tab.is_visible("3 of 6 notes")
+}
+
 test "the player is told if there are no fair calls to ask" {
   tab = open_tab("/")
   helpers.sing(tab, "1 2")

@@ -37,7 +37,7 @@ pub fn practice(tab: BrowserTab, written: Str) {
   tap_in(tab, notes(written))
 }
 
-pub fn final_call(tab: BrowserTab) -> Tune { read_chart(tab, ".question") }
+pub fn final_call(tab: BrowserTab) -> Tune { read_chart(tab, ".question [role=img]") }
 
 pub fn choose_tricks(tab: BrowserTab, side: Str, names: [Str]) {
   tab.click("Tricks for the {side}")
@@ -51,15 +51,15 @@ pub fn steps(tab: BrowserTab, side: Str = "hunch") -> List<Text> {
 }
 
 // The chart inside an element, written as `notes` reads it.
-pub fn drawn(tab: BrowserTab, within: Str) -> Text {
-  read_chart(tab, within)
+pub fn drawn(tab: BrowserTab, within: Str, chart: Str = "[role=img]") -> Text {
+  read_chart(tab, "{within} {chart}")
     .map(note => "{note.step}{if note.is_long() { "-" } else { "" }}")
     .join(" ")
 }
 
 // Reads a tune off the page, as a screen reader would.
-fn read_chart(tab: BrowserTab, within: Str) -> Tune {
-  (_, some(words)) = tab.name_of(css("{within} [role=img]")).cut(':') else panic("it has a label")
+fn read_chart(tab: BrowserTab, chart: Str) -> Tune {
+  (_, some(words)) = tab.name_of(css(chart)).cut(':') else panic("it has a label")
   words.split(',').list().map(word => {
     step = [1, 2, 3, 4, 5, 6, 7].first_where(step => word.ends_with(step_name(step)))
     Note {

@@ -24,6 +24,7 @@ h3 { margin-right: 0.25rem; color: var(--faded-ink); font-size: 0.85rem; white-s
 .tag.good { background: #dcebc8; color: var(--sage) }
 .tag.bad { background: #fbd9c8; color: #96301a }
 .tunes { display: flex; flex-wrap: wrap; align-items: center; gap: 0.5rem; font-size: 1rem }
+.take-back { display: flex; margin: 0.25rem 0 0 auto }
 
 /* A long reply shrinks only as far as it can still be read, and then the list scrolls. */
 ol :global(.chart) { min-width: calc(var(--beats) * 0.85rem) }

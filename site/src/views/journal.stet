@@ -66,6 +66,10 @@ view Exchange(entry: Entry, number: Int) {
     Window.focus("composer")
   }
 
+  fn take_back() {
+    if game.take_back(entry.call) { vary() }
+  }
+
   <li>
     <header>
       <h3>"Call {number}"</h3>
@@ -113,6 +117,15 @@ view Exchange(entry: Entry, number: Int) {
         to_come={if @is_playing { playback.notes_to_come(:jackalope) } else { 0 }}
       />
     </div>
+    if game.current.can_take_back(entry.call) {
+      <button
+        class="small take-back"
+        data-tip="You can do this only once in a hunt, so that par still means something"
+        on.click={take_back()}
+      >
+        <Icon name={icons.undo_2}/>"Take it back"
+      </button>
+    }
     <Mismatch call={entry.call} real={@answer}/>
   </li>
 }
