@@ -41,6 +41,13 @@ task drop_stale_verdict {
   @verdict = none
 }
 
+// This is a task because the call may have been taken back in another tab.
+task drop_taken_back_duet {
+  run while @current.taken_back == playback.duet.call and reply_to(playback.duet.call) is none
+
+  playback.end_duet()
+}
+
 task report_damage {
   text = Storage.get(:local, save_key) else return
   if json.try_decode<Travels>(text) is none {

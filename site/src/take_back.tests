@@ -100,11 +100,48 @@ test "with its only call taken back, a hunt can't coax, but can start over for a
   expect with_the_button(tab) == ["Call 1"]
 }
 
-test "singing a call again doesn't make it the newest" {
+test "a call that's still playing stops and leaves the scene, in every tab, and R plays nothing" {
+  (first, second) = (open_tab("/?canyon=8"), open_tab("/?canyon=8"))
+  sing(first, "1 2")
+  wait(each(100ms, 1300ms))
+  expect first.count(css(".song .lit")) == 1 and first.is_visible("It yodels la, ti.")
+  (plays, hushes) = (Speaker.play.calls.size, Speaker.hush.calls.size)
+  each(first, second).click("Take it back")
+  expect Speaker.hush.calls.size == hushes + 1
+
+  for tab in [first, second] { tab.press("r") }
+  always(() => first.count(css(".song svg")) == 0, () => wait(3s))
+  expect Speaker.play.calls.size == plays and not first.is_visible("It yodels la, ti.")
+}
+
+test "a call that's taken back and sung again is in the scene again" {
+  tab = after_singing(["1 2"])
+  for button in ["Take it back", "Sing it"] { tab.click(button) }
+  wait(1300ms)
+  expect tab.texts(css(".song .note")) == ["1", "2", "6", "7"]
+  expect tab.texts(css(".song .lit")) == ["6"]
+}
+
+test "a step that's playing in the corral goes on when another tab takes a call back" {
+  tab = after_singing(["1 2"])
+  for button in ["Suspect Uphill", "Practice call 1", "Hear the hunch’s step 1"] {
+    tab.click(button)
+  }
+
+  expect tab.count(css(".corral .real")) == 1
+  open_tab("/?canyon=8").click("Take it back")
+  wait(400ms)
+  expect tab.texts(css(".step .lit")) == ["3"]
+  expect tab.count(css(".song svg")) == 0 and tab.count(css(".corral .real")) == 0
+}
+
+test "singing a call again doesn't make it the newest, and that one plays on" {
   tab = after_singing(["1 2", "1 4", "1 2"])
   expect with_the_button(tab) == ["Call 2"]
   tab.click("Take it back")
   expect calls(tab) == ["1 2"] and grid(tab) == "1 4"
+  wait(1300ms)
+  expect tab.texts(css(".song .lit")) == ["6"]
 }
 
 test "there's no button during a round, or on a miss" {
@@ -140,6 +177,7 @@ test "two tabs share the one chance, and another canyon has its own" {
   second.click("Take it back")
   for tab in [first, second] {
     expect calls(tab) == ["1 2"] and with_the_button(tab).is_empty()
+    expect tab.count(css(".song svg")) == 0
   }
 
   expect grid(first) == "" and grid(second) == "1 4"

@@ -47,11 +47,19 @@ pub fn rehearse(step: Tune) {
   conduct(score.solo(:tame_jackalope, step))
 }
 
+fn is_rehearsing() -> Bool {
+  sounding_place(:tame_jackalope) is not none or notes_to_come(:tame_jackalope) > 0
+}
+
 // This doesn't cut any other singer short.
 pub fn end_rehearsal() {
-  if sounding_place(:tame_jackalope) is not none or notes_to_come(:tame_jackalope) > 0 {
-    conduct([])
-  }
+  if is_rehearsing() { conduct([]) }
+}
+
+// Takes the duet out of the sky and stops it, without cutting the tame jackalope short.
+pub fn end_duet() {
+  @duet = Duet {}
+  if not is_rehearsing() { conduct([]) }
 }
 
 action conduct(cues: List<Cue>, has_encore: Bool = false) {
