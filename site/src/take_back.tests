@@ -286,3 +286,9 @@ test "on a phone, the button fits beside a very long reply, and a tap brings the
   shown = tab.bounding_box(css("#composer"))
   expect shown.y >= -1.0 and shown.y + shown.height <= 569.0
 }
+
+test "How to play mentions it" {
+  tab = open_tab("/")
+  tab.click("How to play")
+  expect tab.has_text(css(".help"), "press Take it back on the journal’s newest call")
+}

@@ -15,7 +15,7 @@ pub view Help(on.close) {
     <ol>
       <li>
         <b>"Sing. "</b>
-        "Tap in up to six notes. A note lasts one beat, or two if you hold it, which makes it long."
+        "Tap in up to six notes. A note lasts one beat, or two if you hold it, which makes it long. If your finger slips, press Take it back on the journal’s newest call. You can do that once in a hunt, and never for a final call."
       </li>
       <li>
         <b>"Listen. "</b>
