@@ -141,8 +141,8 @@ pub fn replay(call: Tune) {
 }
 
 pub fn start_coaxing() {
-  // Backing off and starting again brings the same calls, until the journal grows or one of them is
-  // practiced.
+  // Backing off and starting again brings the same calls, until the journal changes or one of them
+  // is tried.
   seed = @here.number * 1000 + @entries.size
   change(it => it.hunt.start_coaxing(seed))
   if @current.stage() == :calling {
