@@ -1,0 +1,77 @@
+// What can be seen and reached, in windows of every size.
+import test_tabs { BoundingBox, BrowserTab, css, open_blank_tab }
+import ./helpers { Silence, journal_size, sing }
+import ./sound/speaker { Speaker }
+
+with test_tabs, Speaker = Silence {}
+
+data Screen { width: Int, height: Int, is_touched: Bool = false }
+
+fn open_on(screen: Screen) -> BrowserTab {
+  tab = open_blank_tab()
+  if screen.is_touched { tab.add_touch_screen() }
+  tab.resize(screen.width, screen.height)
+  tab
+}
+
+fn Screen.box(self) -> BoundingBox {
+  BoundingBox { x: 0.0, y: 0.0, width: F64(@width), height: F64(@height) }
+}
+
+// Scrolling stops at whole pixels, so this allows for one.
+fn is_level_with(inner: BoundingBox, outer: BoundingBox) -> Bool {
+  inner.y > outer.y - 1.0 and inner.y + inner.height < outer.y + outer.height + 1.0
+}
+
+// Whether a part of the journal shows from top to bottom, within the list and within the window.
+fn is_in_sight(tab: BrowserTab, screen: Screen, part: Str) -> Bool {
+  box = tab.bounding_box(part)
+  is_level_with(box, tab.bounding_box(css("#entries"))) and is_level_with(box, screen.box())
+}
+
+// Hovering scrolls to the part, and fails if something covers it.
+fn can_be_scrolled_to(tab: BrowserTab, screen: Screen, part: Str) -> Bool {
+  tab.hover(part)
+  is_in_sight(tab, screen, part)
+}
+
+test "on a phone held sideways, each reply can be seen, and a call taken back" {
+  set_time_limit(120s)
+  screen = each(
+    Screen { width: 800, height: 280, is_touched: true },
+    Screen { width: 844, height: 340, is_touched: true },
+  )
+
+  tab = open_on(screen)
+  tab.visit("/?canyon=8")
+  for call in ["1 2", "1 3 5"] { sing(tab, call) }
+  for name in ["Stepping Stone", "Horse Trade", "Heavy Load"] { tab.click("Suspect {name}") }
+  expect tab.count(css(".hunch .name")) == 3
+  if each(false, true) {
+    for button in ["Get a hint", "Ask her"] { tab.click(button) }
+  }
+
+  for reply in ["la, ti", "mi, sol, ti"] {
+    expect can_be_scrolled_to(tab, screen, css("[aria-label='Reply: {reply}']"))
+  }
+
+  tab.tap("Take it back")
+  expect journal_size(tab) == 1 and tab.texts(css(".suspects p"))[0].starts_with("28 of")
+  expect tab.is_visible("3 of 6 notes")
+  for note in ["Note 1: do", "Note 2: mi", "Note 3: sol"] { expect tab.is_checked(note) }
+}
+
+test "on a laptop, the grid, the hunch and the newest reply stay in sight beside the last trick" {
+  set_time_limit(120s)
+  screen = Screen { width: 1280, height: each(800, 600) }
+  tab = open_on(screen)
+  tab.visit("/?canyon=8")
+  for call in ["1 2", "1 3 5"] { sing(tab, call) }
+  tab.hover("Hear Tight Lip")
+  expect tab.bounding_box(css("#scene")).y < -300.0
+  for part in ["#composer", ".hunch"] {
+    expect is_level_with(tab.bounding_box(css(part)), screen.box())
+  }
+
+  expect is_in_sight(tab, screen, css("[aria-label='Reply: mi, sol, ti']"))
+}
