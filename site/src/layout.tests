@@ -75,3 +75,30 @@ test "on a laptop, the grid, the hunch and the newest reply stay in sight beside
 
   expect is_in_sight(tab, screen, css("[aria-label='Reply: mi, sol, ti']"))
 }
+
+// Each column is at its narrowest or its widest at one of these.
+const widths = [320, 760, 761, 1120, 1121, 1920]
+
+// In canyon 260, the first call has a reply of 22 long notes. A touch screen has the tallest
+// buttons.
+test "in any window, under an empty hunch or the longest, all of the journal can be seen" {
+  set_time_limit(120s)
+  tab = open_on(Screen { width: 1280, height: 800, is_touched: true })
+  tab.visit("/?canyon=260")
+  for call in ["1- 7- 1- 7- 1- 7-", "1 3 5-"] { sing(tab, call) }
+  hunch: List<Text> = each([], ["Stepping Stone", "Horse Trade", "Heavy Load"])
+  for name in hunch { tab.click("Suspect {name}") }
+
+  for width in widths {
+    for height in [280, 340, 410, 480, 560] {
+      tab.resize(width, height)
+      room = min(tab.bounding_box(css("#entries")).height, F64(height))
+      expect tab.bounding_boxes(css("#entries :is(.chart, button)")).all(box => box.height <= room)
+      for part in ["Take it back", css("li:last-child [aria-label^=Reply] .note:last-child")] {
+        expect can_be_scrolled_to(tab, Screen { width, height }, part)
+      }
+
+      expect not tab.overflows_horizontally(css("html"))
+    }
+  }
+}
