@@ -102,15 +102,24 @@ dialog > header { display: flex; align-items: center; justify-content: space-bet
 
 .clues { display: flex; flex-direction: column; gap: inherit }
 
-/* The call and the clues stay in sight while the player scrolls through the field guide. */
-@media (width > 1120px) {
-  .turn, .clues { position: sticky; top: 1rem }
-  .clues { max-height: calc(100dvh - 2rem) }
-}
-
 @media (760px < width <= 1120px) {
   .camp { grid-template: auto 1fr / repeat(2, minmax(0, 1fr)) }
-  .clues { position: sticky; top: 1rem; grid-row: span 2; max-height: calc(100dvh - 2rem) }
+  .clues { grid-row: span 2 }
+}
+
+/* The call and the clues stay in sight while the player scrolls through the field guide. That takes
+   a window with room for a tune and its buttons under the tallest hunch. In a shorter one, they
+   scroll with the page. */
+@media (width > 760px) and (height >= 30rem) {
+  .clues { position: sticky; top: 1rem; max-height: calc(100dvh - 2rem) }
+}
+
+@media (width > 1120px) and (height >= 30rem) {
+  .turn { position: sticky; top: 1rem }
+}
+
+@media (width <= 760px) or (height < 30rem) {
+  .journal { max-height: 28rem }
 }
 
 /* On a phone, the reply comes right under the call, and the hunch rides along above the guide. */
@@ -125,7 +134,6 @@ dialog > header { display: flex; align-items: center; justify-content: space-bet
 
   .clues { display: contents }
   .panel { padding: 0.75rem }
-  .journal { max-height: 28rem }
   .hunch { position: sticky; z-index: 2; top: 0; order: 1 }
   .field-guide { order: 2 }
 }
