@@ -3,7 +3,7 @@
 // sings backward, and measures each note's pitch, start and length from the samples. It does
 // the same for a step in the corral. Then it records the encore.
 import assert from "node:assert/strict";
-import { record } from "./synthesizer/record.mjs";
+import { inChromium } from "./support/chromium.mjs";
 
 // These are written out again, and not taken from the page, so that a slip there shows up here.
 const scaleHertz = [261.63, 293.66, 329.63, 349.23, 392.0, 440.0, 493.88];
@@ -17,6 +17,16 @@ const takes = [
   { call: "2- 3- 6-", rate: 48_000 },
   { call: "7 6- 4 4 2 1-", rate: 48_000, tame: true },
 ];
+
+// Returns the samples of the left and right channels.
+async function record(settings) {
+  const channels = await inChromium(async (open) => {
+    const tab = await open(`/?${new URLSearchParams(settings)}`, "offline.js");
+    return tab.run(() => singAndRender());
+  });
+
+  return channels.map((text) => new Float32Array(Uint8Array.from(Buffer.from(text, "base64")).buffer));
+}
 
 // The tame jackalope sings its step alone, with no call before it.
 function expectedNotes(call, tame) {

@@ -1,9 +1,7 @@
 // This runs in the built page, ahead of its own script. It sings or practices the call that the
-// address names, or else wins the encore. Then it renders what the page sends to the loudspeaker,
-// and posts the samples back.
+// address names, or else wins the encore. Then it renders what the page sends to the loudspeaker.
 const query = new URLSearchParams(location.search);
 const sampleRate = Number(query.get("rate"));
-const stepNames = ["do", "re", "mi", "fa", "sol", "la", "ti"];
 let audio;
 
 window.AudioContext = class extends OfflineAudioContext {
@@ -22,26 +20,6 @@ if (query.get("ring") === "false") {
       super(context);
     }
   };
-}
-
-async function until(find) {
-  for (;;) {
-    await new Promise((resolve) => setTimeout(resolve, 20));
-    const found = find();
-    if (found) return found;
-  }
-}
-
-async function click(label) {
-  const isWanted = (button) => (button.ariaLabel ?? button.textContent) === label && !button.disabled;
-  (await until(() => [...document.querySelectorAll("button")].find(isWanted))).click();
-}
-
-async function tapIn(words) {
-  for (const [at, word] of words.entries()) {
-    await click(`Add ${stepNames[word[0] - 1]}`);
-    if (word.endsWith("-")) await click(`Hold note ${at + 1}`);
-  }
 }
 
 async function sing(call) {
@@ -70,16 +48,12 @@ async function win() {
   await click("Mute");
 }
 
+// Returns the samples of the left and right channels, in base 64.
 async function singAndRender() {
   // The offline clock stands still, so notes that sounded as they were tapped in would pile up.
   await click("Mute");
   if (query.has("call")) await (query.get("tame") === "true" ? practice : sing)(query.get("call"));
   else await win();
   const sound = await (await until(() => audio)).startRendering();
-  return new Blob([sound.getChannelData(0), sound.getChannelData(1)]);
+  return [0, 1].map((channel) => new Uint8Array(sound.getChannelData(channel).buffer).toBase64());
 }
-
-singAndRender().then(
-  (samples) => fetch("/heard", { method: "POST", body: samples }),
-  (error) => fetch("/failed", { method: "POST", body: String(error) }),
-);
