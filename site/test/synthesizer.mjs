@@ -4,11 +4,9 @@
 // the same for a step in the corral. Then it records the encore.
 import assert from "node:assert/strict";
 import { inChromium } from "./support/chromium.mjs";
-
-// These are written out again, and not taken from the page, so that a slip there shows up here.
-const scaleHertz = [261.63, 293.66, 329.63, 349.23, 392.0, 440.0, 493.88];
-const beatMs = 300;
-const crossingMs = 600;
+import {
+  beatMs, expectNear, expectedNotes, findNotes, pitchOf, samplesOf, scaleHertz, strengthOf, strongestPitch,
+} from "./support/notes.mjs";
 
 // Between them, these have every step both short and long, repeated notes, and the widest leap.
 const takes = [
@@ -25,57 +23,7 @@ async function record(settings) {
     return tab.run(() => singAndRender());
   });
 
-  return channels.map((text) => new Float32Array(Uint8Array.from(Buffer.from(text, "base64")).buffer));
-}
-
-// The tame jackalope sings its step alone, with no call before it.
-function expectedNotes(call, tame) {
-  const words = call.split(" ");
-  let start = 0;
-  return [...(tame ? [] : words), ...words.toReversed()].map((word, at) => {
-    if (at === words.length) start += crossingMs;
-    const length = word.endsWith("-") ? 2 * beatMs : beatMs;
-    start += length;
-    return { hertz: scaleHertz[word[0] - 1], start: start - length, length };
-  });
-}
-
-// The stretches of sound that have at least 5 ms of silence between them, as positions of samples.
-function findNotes(samples, rate) {
-  const notes = [];
-  samples.forEach((sample, at) => {
-    if (Math.abs(sample) < 0.003) return;
-    if (notes.length > 0 && at - notes.at(-1).to < rate * 0.005) notes.at(-1).to = at;
-    else notes.push({ from: at, to: at });
-  });
-
-  return notes;
-}
-
-// A note's pitch comes from the shortest delay after which its wave repeats.
-function pitchOf(wave, rate) {
-  const likeness = (delay) => wave.reduce((sum, x, at) => sum + x * (wave[at + delay] ?? 0), 0);
-  const scores = Array.from({ length: Math.floor(rate / 100) }, (_, delay) => likeness(delay));
-  const delay = scores.findIndex(
-    (score, at) => score > 0.85 * scores[0] && score > scores[at - 1] && score >= scores[at + 1],
-  );
-
-  const [before, peak, after] = scores.slice(delay - 1, delay + 2);
-  return rate / (delay + (before - after) / (2 * (before - 2 * peak + after)));
-}
-
-function strengthOf(hertz, wave, rate) {
-  const part = (f) => wave.reduce((sum, x, at) => sum + x * f((2 * Math.PI * hertz * at) / rate), 0);
-  return Math.hypot(part(Math.cos), part(Math.sin));
-}
-
-function expectNear(what, measured, expected, tolerance) {
-  assert(Math.abs(measured - expected) <= tolerance, `${what} is ${measured}, and not ${expected}`);
-}
-
-function strongestPitch(wave, rate) {
-  const strengths = scaleHertz.map((hertz) => strengthOf(hertz, wave, rate));
-  return scaleHertz[strengths.indexOf(Math.max(...strengths))];
+  return channels.map(samplesOf);
 }
 
 function expectGoodVolume(what, channels) {
@@ -89,7 +37,10 @@ const mix = ([left, right]) => left.map((sample, at) => sample + right[at]);
 
 for (const { call, rate, tame = false } of takes) {
   const ms = (sampleCount) => (sampleCount * 1000) / rate;
-  const expected = expectedNotes(call, tame);
+  const reply = call.split(" ").toReversed().join(" ");
+
+  // The tame jackalope sings its step alone, with no call before it.
+  const expected = tame ? expectedNotes(reply) : expectedNotes(call, reply);
 
   // Where a note ends can only be measured without the canyon's ring.
   const dry = mix(await record({ call, rate, tame, ring: false }));

@@ -12,7 +12,8 @@ const contentTypes = { ".html": "text/html", ".js": "text/javascript", ".css": "
 async function serve(request, response) {
   const { pathname } = new URL(request.url, "http://127.0.0.1");
   const path = pathname === "/" ? "/index.html" : pathname;
-  const contents = await readFile(join(process.env.SITE, path)).catch(() => null);
+  const folder = path === "/recorder.js" ? import.meta.dirname : process.env.SITE;
+  const contents = await readFile(join(folder, path)).catch(() => null);
   response.writeHead(contents ? 200 : 404, { "content-type": contentTypes[extname(path)] ?? "" });
   response.end(contents);
 }
