@@ -28,9 +28,9 @@ async function repeat(count, perSecond, step) {
   }
 }
 
-async function holdR(tab) {
+async function holdR(tab, repeats = 60) {
   const press = (type, autoRepeat) => tab.send("Input.dispatchKeyEvent", { type, key: "r", autoRepeat });
-  await repeat(60, 30, (at) => press("keyDown", at > 0));
+  await repeat(repeats, 30, (at) => press("keyDown", at > 0));
   await press("keyUp", false);
 }
 
@@ -76,5 +76,33 @@ for (const replay of [holdR, clickAgainAndAgain]) {
       expectNear(`${name}'s end`, ms(to) - delay, note.start + note.length, 5);
       assert.equal(strongestPitch(heard.subarray(from, to), rate), note.hertz, `${name}'s pitch`);
     }
+  });
+}
+
+// The buttons for each way to cut a tune off, and how many seconds any tune that it starts lasts.
+const cutOffs = [
+  { buttons: ["Mute"], seconds: 0 },
+  { buttons: ["Add do", "Sing it"], seconds: 1.5 },
+  { buttons: ["Hear Heavy Load"], seconds: 2.4 },
+  { buttons: ["Suspect Uphill", "Practice call 1", "Hear the hunch’s step 1", "Close"], seconds: 0 },
+  { buttons: ["Coax it out", "Back off"], seconds: 0 },
+  { buttons: ["Take it back"], seconds: 0 },
+  { buttons: ["Canyons", "Today’s canyon"], seconds: 0 },
+  { buttons: ["Canyons", "Start Sourdough Canyon over", "Start over"], seconds: 0 },
+];
+
+// Whatever cuts a tune off, the rest of it isn't heard, and the browser is left no work to do on it.
+for (const { buttons, seconds } of cutOffs) {
+  await inChromium(async (open) => {
+    const tab = await singTheLongTune(open);
+    await holdR(tab, 3);
+    assert(await tab.run(() => unfinished.size > 0));
+    for (const button of buttons) await tab.run((label) => click(label), button);
+
+    // A note that's sounding fades within 0.2 s, and may then run on unheard to its end.
+    const quiet = (await tab.run(() => audio.currentTime)) + seconds + 0.2;
+    const silence = await tab.run((from) => heardBetween(from, from + 1), quiet);
+    assert.deepEqual(findNotes(samplesOf(silence), rate), [], `what's heard after ${buttons.at(-1)}`);
+    assert.equal(await tab.run(() => unfinished.size), 0, `the oscillators left after ${buttons.at(-1)}`);
   });
 }

@@ -21,6 +21,17 @@ window.ConvolverNode = class extends ConvolverNode {
   }
 };
 
+// The oscillators that are running, or waiting to. Each costs the browser work, heard or not.
+const unfinished = new Set();
+
+window.OscillatorNode = class extends OscillatorNode {
+  start(when) {
+    super.start(when);
+    unfinished.add(this);
+    this.addEventListener("ended", () => unfinished.delete(this));
+  }
+};
+
 // The samples from one time to another on the audio clock, in base 64, once it has got that far.
 async function heardBetween(from, to) {
   await until(() => audio.currentTime > to + 0.2);
