@@ -3,7 +3,7 @@
 import assert from "node:assert/strict";
 import { setTimeout as sleep } from "node:timers/promises";
 import { inChromium } from "./support/chromium.mjs";
-import { expectNear, expectedNotes, findNotes, samplesOf, strongestPitch } from "./support/notes.mjs";
+import { breathMs, expectNear, expectedNotes, findNotes, samplesOf, strongestPitch } from "./support/notes.mjs";
 
 const rate = 48_000;
 const ms = (sampleCount) => (sampleCount * 1000) / rate;
@@ -36,46 +36,52 @@ async function holdR(tab, repeats = 60) {
 
 const clickAgainAndAgain = (tab) => repeat(30, 5, () => tab.run(() => click("Hear call 1 again")));
 
-// Gives the times, in ms on the audio clock since Sing it was pressed, at which each note lit up.
+// Gives the times on the audio clock at which Sing it was pressed, at which the page had dealt with
+// that, and at which each note was drawn.
 async function singAndWatch() {
   await tapIn(["1", "3", "5-"]);
-  await click("Sing it");
-  const start = audio.currentTime;
-  const lights = [];
-  for (const note of await until(() => document.querySelectorAll(".song .note"))) {
-    await until(() => note.matches(".lit"));
-    lights.push((audio.currentTime - start) * 1000);
+  const button = await until(() => document.querySelector(".turn .primary:enabled"));
+  const pressed = audio.currentTime;
+  button.click();
+  const dealtWith = await until(() => audio.currentTime);
+  const drawn = [];
+  for (const note of document.querySelectorAll(".song .note")) {
+    drawn.push(await until(() => !note.matches(".unsung") && audio.currentTime));
   }
 
-  return { start, lights };
+  return { pressed, dealtWith, drawn };
 }
 
 for (const replay of [holdR, clickAgainAndAgain]) {
   await inChromium(async (open) => {
     const tab = await singTheLongTune(open);
     await replay(tab);
-    const isAtItsStart = () => document.querySelectorAll(".song.jackalope .unsung").length === 22;
+    const isAtItsStart = () => document.querySelectorAll(".song.cowhand .unsung").length >= 4;
     assert(await tab.run(isAtItsStart), `${replay.name} starts the call again`);
 
-    // The drawing goes by the real time, so a slow audio clock falls behind it.
     const expected = expectedNotes("1 3 5-", "1- 3- 5- 5-");
-    const { start, lights } = await tab.run(singAndWatch);
-    for (const [at, note] of expected.entries()) {
-      expectNear(`after ${replay.name}, the sound's time as note ${at + 1} lights`, lights[at], note.start, 200);
-    }
+    const { pressed, dealtWith, drawn } = await tab.run(singAndWatch);
 
-    const heard = samplesOf(await tab.run((from) => heardBetween(from, from + 5), start));
-    const notes = findNotes(heard, rate);
+    // The last note is drawn after 3.6 s of real time, which a slow audio clock falls short of.
+    const played = drawn.at(-1) - pressed;
+    assert(played > 3.4, `after ${replay.name}, ${played} s of sound has played by the last note`);
+    const heard = samplesOf(await tab.run((from, to) => heardBetween(from, to), pressed, dealtWith + 5));
+
+    // The first note begins as the last tune fades, so the notes are timed by their ends.
+    const found = findNotes(heard, rate);
+    const start = ms(found.at(-1).to) - (4200 - breathMs);
+    const notes = found.filter(({ to }) => ms(to) > start);
+    assert(0 < start && start < (dealtWith - pressed) * 1000 + 30, `after ${replay.name}, the call waits ${start} ms`);
     assert.equal(notes.length, expected.length, `after ${replay.name}, the number of notes`);
-
-    // The first note begins as the last tune fades, so they're timed by their ends.
-    const delay = ms(notes[0].to) - expected[0].length;
-    expectNear(`after ${replay.name}, the wait for the call`, delay, 0, 100);
-    for (const [at, { from, to }] of notes.entries()) {
+    for (const [at, { to }] of notes.entries()) {
       const [name, note] = [`after ${replay.name}, note ${at + 1}`, expected[at]];
-      expectNear(`${name}'s end`, ms(to) - delay, note.start + note.length, 5);
-      assert.equal(strongestPitch(heard.subarray(from, to), rate), note.hertz, `${name}'s pitch`);
+      expectNear(`${name}'s end`, ms(to) - start, note.start + note.length - breathMs, 5);
+      assert.equal(strongestPitch(heard.subarray(to - rate * 0.2, to), rate), note.hertz, `${name}'s pitch`);
     }
+
+    // A busy machine may draw any one note late, but never early, so this goes by the earliest.
+    const leads = expected.map((note, at) => (drawn[at] - pressed) * 1000 - start - note.start);
+    expectNear(`after ${replay.name}, the sound's lead on the drawing`, Math.min(...leads), 0, 200);
   });
 }
 

@@ -5,7 +5,8 @@
 import assert from "node:assert/strict";
 import { inChromium } from "./support/chromium.mjs";
 import {
-  beatMs, expectNear, expectedNotes, findNotes, pitchOf, samplesOf, scaleHertz, strengthOf, strongestPitch,
+  beatMs, breathMs, expectNear, expectedNotes, findNotes, pitchOf, samplesOf, scaleHertz, strengthOf,
+  strongestPitch,
 } from "./support/notes.mjs";
 
 // Between them, these have every step both short and long, repeated notes, and the widest leap.
@@ -52,9 +53,7 @@ for (const { call, rate, tame = false } of takes) {
   for (const [at, { from, to }] of notes.entries()) {
     const [name, note] = [`${call}: note ${at + 1}`, expected[at]];
     expectNear(`${name}'s start`, ms(from - notes[0].from), note.start, 5);
-
-    // A singer takes a breath of 15 ms at the end of each note.
-    expectNear(`${name}'s length`, ms(to - from), note.length - 15, 5);
+    expectNear(`${name}'s length`, ms(to - from), note.length - breathMs, 5);
 
     // A yodel takes 80 ms to settle, and then has to be within a tenth of a semitone.
     const settled = from + rate * 0.08;

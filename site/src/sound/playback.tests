@@ -66,6 +66,20 @@ test "a new call cuts the last one short, and leaves its reply written in full" 
   expect tab.count(css(".journal li:last-child .unsung")) == 0
 }
 
+test "each of many replays cuts the last one off, and starts the call again" {
+  tab = open_tab("/?canyon=260")
+  sing(tab, "1- 7- 1- 7- 1- 7-")
+  heard = last_played()
+  expect heard.count(cue => cue.starts_with("jackalope") and cue.ends_with("for 600")) == 22
+  for _ in 0..30 {
+    (plays, hushes) = (Speaker.play.calls.size, Speaker.hush.calls.size)
+    tab.click("Hear call 1 again")
+    wait(200ms)
+    expect (Speaker.play.calls.size, Speaker.hush.calls.size) == (plays + 1, hushes + 1)
+    expect last_played() == heard and tab.count(css(".song.cowhand .unsung")) == 5
+  }
+}
+
 test "a muted page stays silent, even after a reload" {
   tab = open_tab("/")
   tab.click("Mute")

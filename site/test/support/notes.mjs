@@ -6,6 +6,9 @@ export const scaleHertz = [261.63, 293.66, 329.63, 349.23, 392.0, 440.0, 493.88]
 export const beatMs = 300;
 const crossingMs = 600;
 
+// A singer takes a breath at the end of each note.
+export const breathMs = 15;
+
 export const samplesOf = (base64) => new Float32Array(Uint8Array.from(Buffer.from(base64, "base64")).buffer);
 
 // The notes of these tunes, each written as in "1 3 5-", with a crossing between one and the next.

@@ -2,8 +2,10 @@
 registerProcessor(
   "recorder",
   class extends AudioWorkletProcessor {
+    // `currentFrame` stands still while the page is changing its nodes, so it's only read once.
     process([[samples]]) {
-      if (samples) this.port.postMessage({ frame: currentFrame, samples });
+      this.frame = this.frame === undefined ? currentFrame : this.frame + 128;
+      if (samples) this.port.postMessage({ frame: this.frame, samples });
       return true;
     }
   },
