@@ -2,7 +2,7 @@
 import browser
 import random
 import ./score { Cue }
-import ./voices
+import ./voices { ScheduledNote }
 
 const ring_seconds = 2.2
 
@@ -15,21 +15,20 @@ pub data WebAudio {}
 
 pub WebAudio is Speaker {
   fn play(self, cues: [Cue]) { start_playing(cues) }
-  fn hush(self) { fade_out() }
+  fn hush(self) { cut_off() }
 }
 
-// A browser allows sound only after a click or a key press, so these are made for the first note.
+// A browser allows sound only after a click or a key press, so this is made for the first note.
 var walls: AudioNode? = none
-var fader: GainNode? = none
+
+var scheduled: List<ScheduledNote> = []
 
 fn start_playing(cues: [Cue]) {
   if @walls is none and window.supports("AudioContext") { @walls = canyon_walls(AudioContext()) }
   output = @walls else return
   if output.context.as<AudioContext>() is some(context) { wake(context) }
-  volume: GainNode = @fader else GainNode(output.context)
-  volume.connect(output)
-  @fader = volume
-  voices.sound(cues, output.context.current_time + 0.02, volume)
+  @scheduled.retain(note => not note.is_over())
+  @scheduled.append(voices.sound(cues, output.context.current_time + 0.02, output))
 }
 
 // A phone suspends the page's sound during a call, or when its screen is locked. If the browser
@@ -42,10 +41,9 @@ action wake(context: AudioContext) {
   }
 }
 
-// Notes that are still to come stay tied to the old fader, and so are never heard.
-fn fade_out() {
-  volume = @fader.take() else return
-  volume.gain.set_target_at_time(0, volume.context.current_time, 0.015)
+fn cut_off() {
+  for note in @scheduled { note.cut_off() }
+  @scheduled = []
 }
 
 // The canyon rings, but has no distinct echo, which would sound like a trick that doubles notes.

@@ -11,44 +11,71 @@ table Vowel | first_formant: F64 | second_formant: F64 {
   oo        | 430.0              | 900.0
 }
 
+// A note that the browser has been told to sound, between these times on the audio clock.
+pub type ScheduledNote { start: F64, end: F64, sources: List<OscillatorNode>, fader: GainNode }
+
 // `origin` is the time on the audio clock from which the cues count.
-pub fn sound(cues: [Cue], origin: F64, output: AudioNode) {
-  for at, cue in cues {
+pub fn sound(cues: [Cue], origin: F64, output: AudioNode) -> List<ScheduledNote> {
+  List.filled_by(cues.size, at => {
+    cue = cues[at]
     start = origin + seconds(cue.start)
-    match cue.voice {
-      :cowhand => croon(cue, start, output)
-      :tame_jackalope => whistle(cue, start, output)
-      :guitar => pluck(cue, start, output)
+    fader = GainNode(output.context)
+    fader.connect(output)
+    sources = match cue.voice {
+      :cowhand => croon(cue, start, fader)
+      :tame_jackalope => whistle(cue, start, fader)
+      :guitar => pluck(cue, start, fader)
       :jackalope => {
         last_hertz = if cue.place > 0 { cues[at - 1].hertz } else { cue.hertz * 0.8 }
-        yodel(cue, last_hertz, start, output)
+        yodel(cue, last_hertz, start, fader)
       }
     }
+
+    end = start + seconds(cue.length)
+    for source in sources {
+      source.start(start)
+      source.stop(end)
+    }
+
+    ScheduledNote { start, end, sources, fader }
+  })
+}
+
+pub fn ScheduledNote.is_over(self) -> Bool { @end < @fader.context.current_time }
+
+// A note that has begun is faded, so that it doesn't click. One that hasn't is dropped altogether,
+// since the browser works as hard on a note that's only turned down.
+pub fn ScheduledNote.cut_off(self) {
+  now = @fader.context.current_time
+  if @start < now {
+    @fader.gain.set_target_at_time(0, now, 0.015)
+  } else {
+    @fader.disconnect()
+    for source in @sources { source.stop() }
   }
 }
 
 fn seconds(time: Duration) -> F64 { F64(time.ms()) / 1000.0 }
 
-fn croon(cue: Cue, start: F64, output: AudioNode) {
+// Each singer returns its oscillators, for `sound` to start and stop.
+fn croon(cue: Cue, start: F64, output: AudioNode) -> List<OscillatorNode> {
   end = start + seconds(cue.length)
   throat = OscillatorNode(output.context, type: :sawtooth, frequency: cue.hertz)
-  add_vibrato(throat, 10.0, start, end)
+  wobble = add_vibrato(throat, 10.0, start)
   shape(throat, :ah, 0.3, breath(start, end, panned(-0.45, output)))
-  throat.start(start)
-  throat.stop(end)
+  [throat, wobble]
 }
 
 // The tame jackalope whistles, close by and dead on the note, so nobody takes it for the wild one.
-fn whistle(cue: Cue, start: F64, output: AudioNode) {
+fn whistle(cue: Cue, start: F64, output: AudioNode) -> List<OscillatorNode> {
   end = start + seconds(cue.length)
   lips = OscillatorNode(output.context, type: :triangle, frequency: cue.hertz)
   lips.connect(GainNode(output.context, gain: 0.8)).connect(breath(start, end, output))
-  lips.start(start)
-  lips.stop(end)
+  [lips]
 }
 
 // A string starts bright, and dulls as it fades.
-fn pluck(cue: Cue, start: F64, output: AudioNode) {
+fn pluck(cue: Cue, start: F64, output: AudioNode) -> List<OscillatorNode> {
   end = start + seconds(cue.length)
   string = OscillatorNode(output.context, type: :sawtooth, frequency: cue.hertz)
   tone = BiquadFilterNode(output.context, type: :lowpass)
@@ -58,26 +85,24 @@ fn pluck(cue: Cue, start: F64, output: AudioNode) {
   volume.gain.set_value_at_time(0.16, start)
   volume.gain.exponential_ramp_to_value_at_time(0.001, end)
   string.connect(tone).connect(volume).connect(panned(-0.45, output))
-  string.start(start)
-  string.stop(end)
+  [string]
 }
 
 // A yodel flips between a brassy chest voice and a pure head voice, and cracks on the way.
-fn yodel(cue: Cue, last_hertz: F64, start: F64, output: AudioNode) {
+fn yodel(cue: Cue, last_hertz: F64, start: F64, output: AudioNode) -> List<OscillatorNode> {
   end = start + seconds(cue.length)
   throat = OscillatorNode(output.context, type: :sawtooth)
   overshoot = if cue.hertz > last_hertz { 1.04 } else { 0.97 }
   throat.frequency.set_value_at_time(last_hertz, start)
   throat.frequency.exponential_ramp_to_value_at_time(cue.hertz * overshoot, start + 0.045)
   throat.frequency.exponential_ramp_to_value_at_time(cue.hertz, start + 0.08)
-  add_vibrato(throat, 38.0, start, end)
+  wobble = add_vibrato(throat, 38.0, start)
 
   is_head_voice = cue.hertz >= hertz_of(5)
   brightness = if is_head_voice { 0.45 } else { 1.1 }
   vowel = syllable(is_head_voice, cue.place % 2 == 0)
   shape(throat, vowel, brightness, breath(start, end, panned(0.45, output)))
-  throat.start(start)
-  throat.stop(end)
+  [throat, wobble]
 }
 
 // These make "yo-lay-ee-hoo".
@@ -101,14 +126,13 @@ fn shape(throat: OscillatorNode, vowel: Vowel, brightness: F64, output: AudioNod
 }
 
 // The wobble grows as a note is held, up to this many hundredths of a semitone.
-fn add_vibrato(throat: OscillatorNode, cents: F64, start: F64, end: F64) {
+fn add_vibrato(throat: OscillatorNode, cents: F64, start: F64) -> OscillatorNode {
   wobble = OscillatorNode(throat.context, frequency: 6)
   depth = GainNode(throat.context, gain: 0)
   depth.gain.set_value_at_time(0, start + 0.1)
   depth.gain.linear_ramp_to_value_at_time(cents, start + 0.45)
   wobble.connect(depth).connect(throat.detune)
-  wobble.start(start)
-  wobble.stop(end)
+  wobble
 }
 
 // Each note dies away before the next, so that two short ones can't be taken for a long one.
