@@ -1,6 +1,6 @@
 // What can be seen and reached, in windows of every size.
 import test_tabs { BoundingBox, BrowserTab, css, open_blank_tab }
-import ./helpers { Silence, journal_size, sing }
+import ./helpers { Silence, coax_out, drawn, journal_size, sing }
 import ./sound/speaker { Speaker }
 
 with test_tabs, Speaker = Silence {}
@@ -100,5 +100,33 @@ test "in any window, under an empty hunch or the longest, all of the journal can
 
       expect not tab.overflows_horizontally(css("html"))
     }
+  }
+}
+
+// A short note is 19 px across at full size, where its number is 12 px tall. At 14 it's nearly 9.
+fn expect_legible_steps(tab: BrowserTab) {
+  panel = tab.bounding_box(css(".victory ol"))
+  notes = tab.bounding_boxes(css(".victory .note rect"))
+  for note in notes {
+    expect panel.x <= note.x and note.x + note.width <= panel.x + panel.width
+    expect note.height >= 14.0
+  }
+
+  drawn_long = notes.count(note => note.width > 2.0 * note.height)
+  expect drawn_long == tab.count(css(".victory .note rect[width='41']"))
+  expect not tab.overflows_horizontally(css("html"))
+}
+
+test "after a win, a step of eight long notes is inside its panel" {
+  set_time_limit(120s)
+  tab = open_on(Screen { width: 1280, height: 800 })
+  tab.visit("/?canyon=833")
+  sing(tab, "1")
+  coax_out(tab, [:gallop, :horse_trade, :hiccup])
+  expect [1, 2, 3, 4].map(n => drawn(tab, ".victory li:nth-child({n})"))
+    == ["1 2- 6 1-", "1 2 2 6 1 1", "1- 2- 2- 6- 1- 1-", "1- 2- 2- 6- 6- 1- 1- 1-"]
+  for width in [320, 360, 1130] {
+    tab.resize(width, 800)
+    expect_legible_steps(tab)
   }
 }
