@@ -1,7 +1,12 @@
 // What can be seen and reached, in windows of every size.
+import json
 import test_tabs { BoundingBox, BrowserTab, css, open_blank_tab }
+import ./canyon { Number }
+import ./chain { reply }
 import ./helpers { Silence, coax_out, drawn, journal_size, sing }
 import ./sound/speaker { Speaker }
+import ./travels { Travels, Visit }
+import ./tricks { Trick }
 
 with test_tabs, Speaker = Silence {}
 
@@ -51,8 +56,8 @@ test "on a phone held sideways, each reply can be seen, and a call taken back" {
     for button in ["Get a hint", "Ask her"] { tab.click(button) }
   }
 
-  for reply in ["la, ti", "mi, sol, ti"] {
-    expect can_be_scrolled_to(tab, screen, css("[aria-label='Reply: {reply}']"))
+  for words in ["la, ti", "mi, sol, ti"] {
+    expect can_be_scrolled_to(tab, screen, css("[aria-label='Reply: {words}']"))
   }
 
   tab.tap("Take it back")
@@ -128,5 +133,40 @@ test "after a win, a step of eight long notes is inside its panel" {
   for width in [320, 360, 1130] {
     tab.resize(width, 800)
     expect_legible_steps(tab)
+  }
+}
+
+// Hints give the secret away.
+fn won_in(number: Number) -> Visit {
+  var hunt = canyon.numbered(number).new_hunt()
+  for _ in 0..hunt.trick_count() { hunt.take_hint() }
+  hunt.start_coaxing(number)
+  while hunt.question() is some(call) { hunt.predict(call, reply(hunt.hints(), call)) }
+  Visit { hunt }
+}
+
+// How many beats are drawn beside a trick after this win, or 0 if the jackalope hasn't got it.
+fn beats_after(trick: Trick, visit: Visit) -> Int {
+  secret = visit.hunt.hints()
+  at = secret.find(trick) else return 0
+  last = visit.hunt.entries().last() else panic("a win ends with a call")
+  reply(secret[..at + 1], last.call).sum(note => Int(note.beats))
+}
+
+// Each trick's words take up their own room, so each is tried with the longest step that it has.
+test "after a win in any canyon, every step can be read in any window" {
+  set_time_limit(120s)
+  wins = List.filled_by(1500, at => (at + 1, won_in(at + 1)))
+  tab = open_on(Screen { width: 1280, height: 800 })
+  for trick in Trick.all {
+    (number, visit) = wins.max_by(win => beats_after(trick, win.1)) else panic("there are wins")
+    var save = Travels()
+    save.record(number, visit)
+    tab.store(:local, "jackalope.travels", json.encode(save))
+    tab.visit("/?canyon={number}")
+    for width in widths {
+      tab.resize(width, 280)
+      expect_legible_steps(tab)
+    }
   }
 }
