@@ -3,14 +3,18 @@ ol { margin: 0; padding: 0; list-style: none }
 
 ol li {
   display: flex;
+  flex-wrap: wrap;
   align-items: center;
   justify-content: space-between;
-  gap: 0.75rem;
+  gap: 0.25rem 0.75rem;
   margin: 0;
   padding: 0.3rem 0;
   border-top: 1px dashed var(--pencil);
   font-size: 0.85rem;
 }
+
+/* The words give way to a step as far as they can, and one that still won't fit goes under them. */
+ol li > :first-child { flex: 1 }
 
 h3 { font-size: 0.95rem }
 
