@@ -1,5 +1,5 @@
 import test_tabs { css, open_tab, wait }
-import ../helpers { Silence, coax_out, journal_size, practice, sing }
+import ../helpers { Silence, coax_out, drawn, journal_size, practice, sing }
 
 with test_tabs, Speaker = Silence {}
 
@@ -89,6 +89,27 @@ test "a muted page stays silent, even after a reload" {
   tab.click("Mute")
   tab.click("Hear call 1 again")
   expect last_played().size == 4
+}
+
+test "muting in another tab silences a tune here, until it's played again" {
+  tab = open_tab("/?canyon=8")
+  other = open_tab("/?canyon=1")
+  sing(tab, "1- 7- 1- 7- 1- 7-")
+  heard = last_played()
+  wait(1s)
+  (plays, hushes) = (Speaker.play.calls.size, Speaker.hush.calls.size)
+
+  // Each of the two tabs hushes its own speaker.
+  other.click("Mute")
+  expect tab.attribute("Mute", "aria-pressed") == "true" and Speaker.hush.calls.size == hushes + 2
+  wait(5s)
+  other.click("Mute")
+  expect tab.attribute("Mute", "aria-pressed") == "false" and tab.count(css(".song .unsung")) > 0
+  wait(5s)
+  expect drawn(tab, ".song.jackalope") == "1- 1- 7- 7- 1- 1- 7- 7- 1- 1- 7-"
+  expect tab.count(css(".unsung")) == 0 and Speaker.play.calls.size == plays
+  tab.press("r")
+  expect last_played() == heard and Speaker.play.calls.size == plays + 1
 }
 
 test "the cowhand sings the guide's examples, so nobody takes one for the jackalope's reply" {
