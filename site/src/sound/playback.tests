@@ -1,4 +1,4 @@
-import test_tabs { css, open_tab, wait }
+import test_tabs { BrowserTab, css, open_tab, wait }
 import ../helpers { Silence, coax_out, drawn, journal_size, practice, sing }
 
 with test_tabs, Speaker = Silence {}
@@ -106,10 +106,56 @@ test "muting in another tab silences a tune here, until it's played again" {
   other.click("Mute")
   expect tab.attribute("Mute", "aria-pressed") == "false" and tab.count(css(".song .unsung")) > 0
   wait(5s)
-  expect drawn(tab, ".song.jackalope") == "1- 1- 7- 7- 1- 1- 7- 7- 1- 1- 7-"
+  expect drawn(tab, ".journal", chart: "[aria-label^=Reply]") == "1- 1- 7- 7- 1- 1- 7- 7- 1- 1- 7-"
   expect tab.count(css(".unsung")) == 0 and Speaker.play.calls.size == plays
   tab.press("r")
   expect last_played() == heard and Speaker.play.calls.size == plays + 1
+}
+
+type Source = note | call | replay | example | corral_step | final_call
+
+fn make_sound(tab: BrowserTab, source: Source) {
+  for way_out in ["Close", "Back off"] {
+    if tab.is_visible(way_out) { tab.click(way_out) }
+  }
+
+  match source {
+    :note => for key in ["backspace", "1"] { tab.press(key) }
+    :call => for key in ["7", "enter"] { tab.press(key) }
+    :replay => tab.press("r")
+    :example => tab.click("Hear Gallop")
+    :corral_step => for button in ["Practice call 1", "Hear the hunch’s step 1"] {
+      tab.click(button)
+    }
+    :final_call => tab.click("Coax it out")
+  }
+}
+
+fn may_be_sounding() -> Bool {
+  played = Speaker.play.calls.last() else return false
+  not Speaker.hush.calls.any(hushed => hushed.start_index > played.start_index)
+}
+
+test "whatever was sounding and whoever muted it, a muted tab is silent, and stays so" {
+  tab = open_tab("/?canyon=8")
+  tab.click("Suspect Uphill")
+  sing(tab, "1- 7- 1-")
+  make_sound(tab, Source.all[each(0..Source.all.size)])
+  expect may_be_sounding()
+
+  is_muted_here = each(true, false)
+  if is_muted_here {
+    tab.press("m")
+  } else {
+    tab.hide()
+    tab.store(:local, "jackalope.muted", "true")
+  }
+
+  expect not may_be_sounding()
+  tab.show()
+  plays = Speaker.play.calls.size
+  for source in Source.all { make_sound(tab, source) }
+  expect Speaker.play.calls.size == plays
 }
 
 test "the cowhand sings the guide's examples, so nobody takes one for the jackalope's reply" {
