@@ -96,7 +96,11 @@ fn play(cues: [Cue]) {
   if not @is_muted and not cues.is_empty() { Speaker.play(cues) }
 }
 
-pub fn toggle_mute() {
-  @mute_setting.set(not @is_muted)
+pub fn toggle_mute() { @mute_setting.set(not @is_muted) }
+
+// This is a task because Mute may have been pressed in another tab.
+task fall_silent {
+  run while @is_muted
+
   Speaker.hush()
 }
