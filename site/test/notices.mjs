@@ -57,3 +57,24 @@ await inChromium(async (open) => {
   assert.match(await tab.run(() => document.querySelector("#notices").textContent), /be saved.*Dismiss/);
   await expectToClose(tab, "#notices button");
 });
+
+// Stet draws two sorts of notice, its own and the toasts, and either may come while a dialog is open.
+// A toast's colors go by its kind, so one toast is made to take each kind in turn.
+for (const isOverDialog of [false, true]) {
+  await inChromium(async (open) => {
+    const first = await open("/");
+    await first.run(() => localStorage.setItem("jackalope.travels", "damaged"));
+    const tab = await open("/", "contrast.js");
+    if (isOverDialog) await tab.run(() => click("Corral"));
+    await tab.run(() => until(() => document.querySelector(".toast")).then(() => {}));
+    for (const kind of ["info", "success", "warning", "error"]) {
+      await tab.run((to) => (document.querySelector(".toast").dataset.kind = to), kind);
+      await expectLegible(`a toast of the kind ${kind}`, tab, ".toast button");
+    }
+
+    await expectToClose(tab, ".toast button");
+    await tab.run(fillStorage);
+    await tab.run(() => click("Mute"));
+    await expectLegible("a notice", tab, "#notices button");
+  });
+}
