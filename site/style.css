@@ -21,12 +21,15 @@ main { min-height: 100dvh; outline: none }
 h2, h3 { margin: 0; font-family: var(--font-heading) }
 p { margin: 0 }
 
-button:where(:not(.primary, .danger, .plain, .link, .ghost), .ghost:hover:enabled) {
-  background-color: var(--paper-shade);
-}
+/* A notice isn't on paper, so its buttons keep the colors that go with it. */
+button:where(:not(#notices *, .toast *)) {
+  &:where(:not(.primary, .danger, .plain, .link, .ghost), .ghost:hover:enabled) {
+    background-color: var(--paper-shade);
+  }
 
-button:where(:not(.primary, .danger, .plain, .link, .ghost):hover:enabled) {
-  background-color: var(--pencil);
+  &:where(:not(.primary, .danger, .plain, .link, .ghost):hover:enabled) {
+    background-color: var(--pencil);
+  }
 }
 
 /* Each step of the scale has its color, wherever a note is drawn. */
