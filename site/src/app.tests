@@ -1,12 +1,11 @@
 import test_tabs { css, open_tab }
-import ./helpers { Silence, coax_out, predict, sing }
+import ./helpers { Silence, after_singing, coax_out, predict, sing }
 import ./tune { notes }
 
 with test_tabs, Speaker = Silence {}
 
 test "the page fits a phone, a tablet and a laptop, even with a very long reply" {
-  tab = open_tab("/?canyon=9")
-  sing(tab, "1 3 5 7 5 3")
+  tab = after_singing(["1 3 5 7 5 3"], canyon: 9)
   tab.click("Suspect Stepping Stone")
   tab.click("Coax it out")
   for width in [320, 390, 800, 1200] {
@@ -18,8 +17,7 @@ test "the page fits a phone, a tablet and a laptop, even with a very long reply"
 
 test "the corral and its buttons fit a phone, a tablet and a laptop" {
   set_time_limit(120s)
-  tab = open_tab("/?canyon=9")
-  sing(tab, "1 3 5 7 5 3")
+  tab = after_singing(["1 3 5 7 5 3"], canyon: 9)
   for button in ["Suspect Stepping Stone", "Suspect Horse Trade", "Add do", "Practice call 1"] {
     tab.click(button)
   }
@@ -51,8 +49,7 @@ test "on every screen, each tooltip is on something that the keyboard can reach"
 
 test "nothing that's clicked or typed at random breaks the page" {
   set_time_limit(120s)
-  tab = open_tab("/?canyon=7")
-  sing(tab, "1 2")
+  tab = after_singing(["1 2"], canyon: 7)
   buttons: List<Text> = each([], ["Coax it out"], ["Suspect Hiccup", "Practice call 1"])
   for button in buttons { tab.click(button) }
   tab.run_random_steps(50)

@@ -1,33 +1,17 @@
-// Practice is free, but it isn't a crib.
-import test_tabs { BrowserTab, css, open_tab }
-import ./chain { reply }
+// Practice is free, but it isn't a crib. These hunts sing 1 5 6- in Buzzard Narrows, where the
+// first final call is then 6 4 7- 7-.
+import test_tabs { css, open_tab }
 import ./helpers {
-  Silence, choose_tricks, final_call, play_behind_its_back, practice, predict, sing,
+  Silence, after_singing, choose_tricks, coax_out, final_call, play_behind_its_back, practice, sing,
+  start_over,
 }
 import ./sound/speaker { Speaker }
 import ./tune { notes }
 
 with test_tabs, Speaker = Silence {}
 
-// After this, the first final call is 6 4 7- 7-.
-fn ready_to_coax() -> BrowserTab {
-  tab = open_tab("/?canyon=8")
-  sing(tab, "1 5 6-")
-  tab
-}
-
-// Wins a round, and returns its three calls.
-fn final_calls(tab: BrowserTab) -> List<Tune> {
-  ["Coax it out", "Next call", "Next call"].map(button => {
-    tab.click(button)
-    call = final_call(tab)
-    predict(tab, reply([:hiccup, :backtrack, :waterhole], call))
-    call
-  })
-}
-
 test "a round shuts the corral in every tab, and it doesn't spring open afterward" {
-  (first, second) = (ready_to_coax(), open_tab("/?canyon=8"))
+  (first, second) = (after_singing(["1 5 6-"], canyon: 8), open_tab("/?canyon=8"))
   second.click("Corral")
   expect second.count(css(".corral")) == 1
   first.click("Coax it out")
@@ -43,16 +27,16 @@ test "a round shuts the corral in every tab, and it doesn't spring open afterwar
 
 test "a practiced tune is never a final call, even after a reload or starting over" {
   set_time_limit(120s)
-  tab = ready_to_coax()
+  tab = after_singing(["1 5 6-"], canyon: 8)
   for button in ["Coax it out", "Back off", "Suspect Uphill"] { tab.click(button) }
   practice(tab, "6 4 7- 7-")
   tab.reload()
   if each(false, true) {
-    for button in ["Canyons", "Start Buzzard Narrows over", "Start over"] { tab.click(button) }
+    start_over(tab, "Buzzard Narrows")
     sing(tab, "1 5 6-")
   }
 
-  expect not final_calls(tab).has(notes("6 4 7- 7-"))
+  expect not coax_out(tab, [:hiccup, :backtrack, :waterhole]).has(notes("6 4 7- 7-"))
 }
 
 test "a tune is tried just when a step has been shown for it, however briefly" {
@@ -66,7 +50,7 @@ test "a tune is tried just when a step has been shown for it, however briefly" {
     ("only a rival", true),
   )
 
-  tab = ready_to_coax()
+  tab = after_singing(["1 5 6-"], canyon: 8)
   if way == "another canyon" { tab.visit("/?canyon=7") }
   if way is "another canyon" | "on the way to a longer tune" { tab.click("Suspect Uphill") }
   practice(tab, "6 4 7- 7-")
@@ -81,7 +65,7 @@ test "a tune is tried just when a step has been shown for it, however briefly" {
 }
 
 test "a tab that missed the start of a round shows no step for its final call" {
-  tab = ready_to_coax()
+  tab = after_singing(["1 5 6-"], canyon: 8)
   tab.click("Suspect Uphill")
   practice(tab, "6 4 7- 7")
   other = play_behind_its_back(tab, it => it.click("Coax it out"))
@@ -96,17 +80,17 @@ test "a tab that missed the start of a round shows no step for its final call" {
 }
 
 test "a tab that missed another's practice doesn't ask that tune" {
-  tab = ready_to_coax()
+  tab = after_singing(["1 5 6-"], canyon: 8)
   _ = play_behind_its_back(tab, it => {
     it.click("Suspect Uphill")
     practice(it, "6 4 7- 7-")
   })
 
-  expect not final_calls(tab).has(notes("6 4 7- 7-"))
+  expect not coax_out(tab, [:hiccup, :backtrack, :waterhole]).has(notes("6 4 7- 7-"))
 }
 
 test "a practiced tune isn't asked even if the browser won't save it" {
-  tab = ready_to_coax()
+  tab = after_singing(["1 5 6-"], canyon: 8)
   tab.click("Suspect Uphill")
   tab.set_storage_full(true)
   practice(tab, "6 4 7- 7-")

@@ -1,5 +1,8 @@
 import test_tabs { css, open_tab }
-import ./helpers { Silence, final_call, journal_size, newest_reply, play_behind_its_back, tap_in }
+import ./helpers {
+  Silence, final_call, journal_size, newest_reply, play_behind_its_back, saved_text, start_over,
+  store_save, tap_in,
+}
 import ./sound/speaker { Speaker }
 import ./tune { notes }
 
@@ -77,9 +80,7 @@ test "a verdict stays just as long as no other tab moves its hunt on" {
     :back_off => second.click("Back off")
     :sing => helpers.sing(second, "3")
     :coax => second.click("Coax it out")
-    :start_over => for button in ["Canyons", "Start Echo Gulch over", "Start over"] {
-      second.click(button)
-    }
+    :start_over => start_over(second, "Echo Gulch")
     :suspect => second.click("Suspect Howl")
     :play_elsewhere => {
       second.visit("/?canyon=2")
@@ -171,12 +172,12 @@ test "a save that's damaged, or that claims a win with wrong predictions, is set
   tab = open_tab("/")
   helpers.sing(tab, "1 2")
   tab.click("Coax it out")
-  text = tab.stored(:local, "jackalope.travels") else panic("the hunt was saved")
+  text = saved_text(tab)
   damaged = each(
     text.replace("backtrack", "moonwalk"),
     text.replace(`"guesses":[]`, `"guesses":[[],[],[]]`),
   )
-  tab.store(:local, "jackalope.travels", damaged)
+  store_save(tab, damaged)
   tab.reload()
   expect tab.is_visible("Try do, mi, sol")
 }
@@ -187,11 +188,11 @@ test "a hunt that can't be read takes no other canyon with it, and the player is
   helpers.coax_out(tab, [:backtrack])
   tab.click("Ride on")
   helpers.sing(tab, "1 2")
-  text = tab.stored(:local, "jackalope.travels") else panic("the hunt was saved")
+  text = saved_text(tab)
 
   // A later release, with a thirteenth trick, could have written this.
   damaged = text.replace("hiccup", "moonwalk")
-  tab.store(:local, "jackalope.travels", damaged)
+  store_save(tab, damaged)
   tab.visit("/?canyon=1")
   expect tab.is_visible("You coaxed it out!") and tab.screen().contains("couldn’t be read")
 
@@ -212,7 +213,7 @@ const first_release_save = `{"last_canyon":1,"visits":[[1,{"hunt":{"secret":["ba
 
 test "a round that the first release saved goes on" {
   tab = open_tab("/")
-  tab.store(:local, "jackalope.travels", first_release_save)
+  store_save(tab, first_release_save)
   tab.reload()
   expect final_call(tab) == notes("7 5- 6- 3") and newest_reply(tab) == "Reply: long sol, mi, do"
 }
@@ -224,7 +225,7 @@ test "a round that was saved before the corral keeps its notebook and its tried 
     .replace(`"hint_count":0`, `"hint_count":1,` + tried)
     .replace(`"hunch":[],"ruled_out":[]`, marks)
   tab = open_tab("/")
-  tab.store(:local, "jackalope.travels", old_save)
+  store_save(tab, old_save)
   tab.reload()
   expect final_call(tab) == notes("7 5- 6- 3") and tab.is_disabled("Corral")
   expect tab.texts(css(".hunch .name")) == ["Howl", "Uphill"] and tab.count(css(".hint")) == 1
@@ -232,12 +233,12 @@ test "a round that was saved before the corral keeps its notebook and its tried 
 
   for button in ["Back off", "Practice call 1"] { tab.click(button) }
   expect helpers.steps(tab) == ["1 3 5-", "2 4 6-"] and tab.count(css(".for-rival .name")) == 0
-  expect tab.stored(:local, "jackalope.travels")?.contains(tried) == true
+  expect saved_text(tab).contains(tried)
 }
 
 test "a hunt that was saved before calls could be taken back has its chance" {
   tab = open_tab("/")
-  tab.store(:local, "jackalope.travels", first_release_save)
+  store_save(tab, first_release_save)
   tab.reload()
   for button in ["Back off", "Take it back"] { tab.click(button) }
   expect journal_size(tab) == 0 and tab.is_visible("3 of 6 notes")
@@ -246,10 +247,10 @@ test "a hunt that was saved before calls could be taken back has its chance" {
 test "the player is told if there are no fair calls to ask" {
   tab = open_tab("/")
   helpers.sing(tab, "1 2")
-  text = tab.stored(:local, "jackalope.travels") else panic("the hunt was saved")
+  text = saved_text(tab)
 
   // No canyon has this jackalope, whose second trick always hides its first.
-  tab.store(:local, "jackalope.travels", text.replace(`"backtrack"`, `"hiccup","tight_lip"`))
+  store_save(tab, text.replace(`"backtrack"`, `"hiccup","tight_lip"`))
   tab.click("Coax it out")
   expect tab.screen().contains("tried every call") and tab.is_visible("Your call")
 }

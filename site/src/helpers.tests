@@ -26,11 +26,46 @@ pub fn sing(tab: BrowserTab, written: Str) {
   tab.click("Sing it")
 }
 
+// Opens a canyon, and sings these calls.
+pub fn after_singing(calls: [Str], canyon: Int) -> BrowserTab {
+  tab = open_tab("/?canyon={canyon}")
+  for call in calls { sing(tab, call) }
+  tab
+}
+
+pub fn suspect(tab: BrowserTab, names: [Str]) {
+  for name in names { tab.click("Suspect {name}") }
+}
+
+pub fn start_over(tab: BrowserTab, canyon_name: Str) {
+  for button in ["Canyons", "Start {canyon_name} over", "Start over"] { tab.click(button) }
+}
+
 pub fn newest_reply(tab: BrowserTab) -> Text {
   tab.name_of(css(".journal li:first-child [aria-label^=Reply]"))
 }
 
 pub fn journal_size(tab: BrowserTab) -> Int { tab.count(css(".journal li")) }
+
+// The journal's calls, oldest first.
+pub fn calls(tab: BrowserTab) -> List<Text> {
+  List.filled_by(journal_size(tab), at => {
+    drawn(tab, ".journal li:nth-last-child({at + 1})", chart: "[aria-label^='Call:']")
+  })
+}
+
+pub fn grid(tab: BrowserTab) -> Text {
+  List
+    .filled_by(tab.count(css(".turn .column")), at => {
+      step = [1, 2, 3, 4, 5, 6, 7].first_where(step => {
+        tab.is_checked("Note {at + 1}: {step_name(step)}")
+      })
+
+      is_long = tab.attribute("Hold note {at + 1}", "aria-pressed") == "true"
+      "{step else panic("a note has a step")}{if is_long { "-" } else { "" }}"
+    })
+    .join(" ")
+}
 
 pub fn practice(tab: BrowserTab, written: Str) {
   tab.click("Corral")
@@ -86,19 +121,33 @@ pub fn predict(tab: BrowserTab, tune: [Note]) {
   tab.click("Predict")
 }
 
-pub fn coax_out(tab: BrowserTab, tricks: [Trick]) {
-  for button in ["Coax it out", "Next call", "Next call"] {
+// Wins a round, and returns its three calls.
+pub fn coax_out(tab: BrowserTab, tricks: [Trick]) -> ignorable List<Tune> {
+  ["Coax it out", "Next call", "Next call"].map(button => {
     tab.click(button)
-    predict(tab, reply(tricks, final_call(tab)))
-  }
+    call = final_call(tab)
+    predict(tab, reply(tricks, call))
+    call
+  })
+}
+
+// This is written out again, and not taken from the page, so that a change there shows up here.
+const save_key = "jackalope.travels"
+
+pub fn saved_text(tab: BrowserTab) -> Text {
+  tab.stored(:local, save_key) else panic("the game has been saved")
+}
+
+pub fn store_save(tab: BrowserTab, text: Str, is_heard: Bool = true) {
+  tab.store(:local, save_key, text, is_heard: is_heard)
 }
 
 // Opens a tab on the same game, has `play` move on in it, and gives `tab` the new save without
 // telling it, as happens to a tab that the browser has frozen. Returns the other tab.
 pub fn play_behind_its_back(tab: BrowserTab, play: fn(BrowserTab)) -> BrowserTab {
   other = open_tab(tab.address(), browser: "other")
-  other.store(:local, "jackalope.travels", tab.stored(:local, "jackalope.travels"))
+  store_save(other, saved_text(tab))
   play(other)
-  tab.store(:local, "jackalope.travels", other.stored(:local, "jackalope.travels"), is_heard: false)
+  store_save(tab, saved_text(other), is_heard: false)
   other
 }

@@ -3,7 +3,7 @@ import json
 import test_tabs { BoundingBox, BrowserTab, css, open_blank_tab }
 import ./canyon { Number }
 import ./chain { reply }
-import ./helpers { Silence, coax_out, drawn, journal_size, sing }
+import ./helpers { Silence, coax_out, drawn, journal_size, sing, store_save, suspect }
 import ./sound/speaker { Speaker }
 import ./travels { Travels, Visit }
 import ./tricks { Trick }
@@ -50,7 +50,7 @@ test "on a phone held sideways, each reply can be seen, and a call taken back" {
   tab = open_on(screen)
   tab.visit("/?canyon=8")
   for call in ["1 2", "1 3 5"] { sing(tab, call) }
-  for name in ["Stepping Stone", "Horse Trade", "Heavy Load"] { tab.click("Suspect {name}") }
+  suspect(tab, ["Stepping Stone", "Horse Trade", "Heavy Load"])
   expect tab.count(css(".hunch .name")) == 3
   if each(false, true) {
     for button in ["Get a hint", "Ask her"] { tab.click(button) }
@@ -92,7 +92,7 @@ test "in any window, under an empty hunch or the longest, all of the journal can
   tab.visit("/?canyon=260")
   for call in ["1- 7- 1- 7- 1- 7-", "1 3 5-"] { sing(tab, call) }
   hunch: List<Text> = each([], ["Stepping Stone", "Horse Trade", "Heavy Load"])
-  for name in hunch { tab.click("Suspect {name}") }
+  suspect(tab, hunch)
 
   for width in widths {
     for height in [280, 340, 410, 480, 560] {
@@ -162,7 +162,7 @@ test "after a win in any canyon, every step can be read in any window" {
     (number, visit) = wins.max_by(win => beats_after(trick, win.1)) else panic("there are wins")
     var save = Travels()
     save.record(number, visit)
-    tab.store(:local, "jackalope.travels", json.encode(save))
+    store_save(tab, json.encode(save))
     tab.visit("/?canyon={number}")
     for width in widths {
       tab.resize(width, 280)

@@ -1,27 +1,13 @@
 // Taking back a slip of the finger.
 import test_tabs { BrowserTab, css, open_blank_tab, open_tab, role, wait }
 import ./helpers {
-  Silence, coax_out, drawn, final_call, journal_size, newest_reply, play_behind_its_back, predict,
-  sing, tap_in,
+  Silence, after_singing, calls, coax_out, drawn, final_call, grid, journal_size, newest_reply,
+  play_behind_its_back, predict, saved_text, sing, start_over, suspect, tap_in,
 }
 import ./sound/speaker { Speaker }
 import ./tune { notes }
 
 with test_tabs, Speaker = Silence {}
-
-// Opens Buzzard Narrows, and sings these calls.
-fn after_singing(calls: [Str]) -> BrowserTab {
-  tab = open_tab("/?canyon=8")
-  for call in calls { sing(tab, call) }
-  tab
-}
-
-// The journal's calls, oldest first.
-fn calls(tab: BrowserTab) -> List<Text> {
-  List.filled_by(journal_size(tab), at => {
-    drawn(tab, ".journal li:nth-last-child({at + 1})", chart: "[aria-label^='Call:']")
-  })
-}
 
 fn with_the_button(tab: BrowserTab) -> List<Text> { tab.texts(css("li:has(.take-back) h3")) }
 
@@ -29,25 +15,8 @@ fn counts(tab: BrowserTab) -> List<Text> {
   tab.texts(css(".journal > header p")) + tab.texts(css(".suspects p")).map(it => it.cut(' ').0)
 }
 
-fn grid(tab: BrowserTab) -> Text {
-  List
-    .filled_by(tab.count(css(".turn .column")), at => {
-      step = [1, 2, 3, 4, 5, 6, 7].first_where(step => {
-        tab.is_checked("Note {at + 1}: {tune.step_name(step)}")
-      })
-
-      is_long = tab.attribute("Hold note {at + 1}", "aria-pressed") == "true"
-      "{step else panic("a note has a step")}{if is_long { "-" } else { "" }}"
-    })
-    .join(" ")
-}
-
-fn start_over(tab: BrowserTab) {
-  for button in ["Canyons", "Start Buzzard Narrows over", "Start over"] { tab.click(button) }
-}
-
 test "a slip is taken back and corrected, and there's no second chance, even after a reload" {
-  tab = after_singing(["1 2", "1 3 5"])
+  tab = after_singing(["1 2", "1 3 5"], canyon: 8)
   expect counts(tab) == ["2 calls · par 7", "7"] and with_the_button(tab) == ["Call 2"]
   tab.click("Take it back")
   expect counts(tab) == ["1 call · par 7", "28"] and grid(tab) == "1 3 5"
@@ -62,7 +31,7 @@ test "a slip is taken back and corrected, and there's no second chance, even aft
 
 test "the hunch and the corral go by the journal without it, and it can be sung again" {
   tab = open_tab("/?canyon=8")
-  for name in ["Backtrack", "Hiccup", "Waterhole"] { tab.click("Suspect {name}") }
+  suspect(tab, ["Backtrack", "Hiccup", "Waterhole"])
   for call in ["1 2", "1 4"] { sing(tab, call) }
   expect tab.texts(css(".hunch .fit")) == ["Fits 1 of 2 replies"]
   tab.click("Take it back")
@@ -78,7 +47,7 @@ test "the hunch and the corral go by the journal without it, and it can be sung 
 }
 
 test "the tune replaces what's in the grid, and the rival, the marks and the hints stay" {
-  tab = after_singing(["2- 6"])
+  tab = after_singing(["2- 6"], canyon: 8)
   for button in ["Rule out Gallop", "Get a hint", "Ask her", "Corral"] { tab.click(button) }
   helpers.choose_tricks(tab, "rival", ["Howl"])
   tab.click("Close")
@@ -91,11 +60,11 @@ test "the tune replaces what's in the grid, and the rival, the marks and the hin
 }
 
 test "with its only call taken back, a hunt can't coax, but can start over for another chance" {
-  tab = after_singing(["1 2"])
+  tab = after_singing(["1 2"], canyon: 8)
   tab.click("Take it back")
   expect journal_size(tab) == 0 and tab.is_disabled("Coax it out")
   tab.click("Clear")
-  start_over(tab)
+  start_over(tab, "Buzzard Narrows")
   sing(tab, "1 4")
   expect with_the_button(tab) == ["Call 1"]
 }
@@ -115,7 +84,7 @@ test "a call that's still playing stops and leaves the scene, in every tab, and 
 }
 
 test "a call that's taken back and sung again is in the scene again" {
-  tab = after_singing(["1 2"])
+  tab = after_singing(["1 2"], canyon: 8)
   for button in ["Take it back", "Sing it"] { tab.click(button) }
   wait(1300ms)
   expect tab.texts(css(".song .note")) == ["1", "2", "6", "7"]
@@ -123,7 +92,7 @@ test "a call that's taken back and sung again is in the scene again" {
 }
 
 test "a step that's playing in the corral goes on when another tab takes a call back" {
-  tab = after_singing(["1 2"])
+  tab = after_singing(["1 2"], canyon: 8)
   for button in ["Suspect Uphill", "Practice call 1", "Hear the hunch’s step 1"] {
     tab.click(button)
   }
@@ -136,7 +105,7 @@ test "a step that's playing in the corral goes on when another tab takes a call 
 }
 
 test "singing a call again doesn't make it the newest, and that one plays on" {
-  tab = after_singing(["1 2", "1 4", "1 2"])
+  tab = after_singing(["1 2", "1 4", "1 2"], canyon: 8)
   expect with_the_button(tab) == ["Call 2"]
   tab.click("Take it back")
   expect calls(tab) == ["1 2"] and grid(tab) == "1 4"
@@ -145,7 +114,7 @@ test "singing a call again doesn't make it the newest, and that one plays on" {
 }
 
 test "there's no button during a round, or on a miss" {
-  tab = after_singing(["1 5 6-"])
+  tab = after_singing(["1 5 6-"], canyon: 8)
   tab.click("Coax it out")
   expect with_the_button(tab).is_empty()
   tab.click("Back off")
@@ -171,7 +140,7 @@ test "there's no button on a right prediction, even after backing off" {
 }
 
 test "two tabs share the one chance, and another canyon has its own" {
-  first = after_singing(["1 2"])
+  first = after_singing(["1 2"], canyon: 8)
   second = open_tab("/?canyon=8")
   sing(first, "1 4")
   second.click("Take it back")
@@ -204,7 +173,7 @@ type Missed = call | round | miss | take_back | sing_again | start_over | win_an
 test "if another tab has moved on, the press changes nothing" {
   set_time_limit(120s)
   missed = each(Missed.all)
-  tab = after_singing(["1 2", "1 4"])
+  tab = after_singing(["1 2", "1 4"], canyon: 8)
   tap_in(tab, notes("7"))
   other = play_behind_its_back(tab, it => match missed {
     :call => sing(it, "3")
@@ -215,7 +184,7 @@ test "if another tab has moved on, the press changes nothing" {
     }
     :take_back => it.click("Take it back")
     :sing_again => for button in ["Take it back", "Sing it"] { it.click(button) }
-    :start_over => start_over(it)
+    :start_over => start_over(it, "Buzzard Narrows")
     :win_and_ride_on => {
       coax_out(it, [:hiccup, :backtrack, :waterhole])
       it.click("Ride on")
@@ -224,7 +193,7 @@ test "if another tab has moved on, the press changes nothing" {
   })
 
   tab.click("Take it back")
-  expect tab.stored(:local, "jackalope.travels") == other.stored(:local, "jackalope.travels")
+  expect saved_text(tab) == saved_text(other)
   other.visit("/?canyon=8")
   expect calls(tab) == calls(other) and with_the_button(tab) == with_the_button(other)
 
@@ -235,14 +204,14 @@ test "if another tab has moved on, the press changes nothing" {
 }
 
 test "a tab that missed only another's thinking takes the call back, and keeps that" {
-  tab = after_singing(["1 2", "1 4"])
+  tab = after_singing(["1 2", "1 4"], canyon: 8)
   _ = play_behind_its_back(tab, it => it.click("Suspect Howl"))
   tab.click("Take it back")
   expect calls(tab) == ["1 2"] and grid(tab) == "1 4" and tab.texts(css(".hunch .name")) == ["Howl"]
 }
 
 test "a call that was taken back is never a final call" {
-  tab = after_singing(["1 5 6-"])
+  tab = after_singing(["1 5 6-"], canyon: 8)
   tab.click("Coax it out")
   expect final_call(tab) == notes("6 4 7- 7-")
   tab.click("Back off")
@@ -254,7 +223,7 @@ test "a call that was taken back is never a final call" {
 }
 
 test "the keyboard finds the tip, takes the call back, and corrects it" {
-  tab = after_singing(["1 3 5"])
+  tab = after_singing(["1 3 5"], canyon: 8)
   tab.focus("Hear call 1 again")
   tab.press("tab")
   wait(1s)

@@ -1,5 +1,5 @@
 import test_tabs { BrowserTab, css, open_tab, wait }
-import ../helpers { Silence, coax_out, drawn, journal_size, practice, sing }
+import ../helpers { Silence, after_singing, coax_out, drawn, journal_size, practice, sing, suspect }
 
 with test_tabs, Speaker = Silence {}
 
@@ -67,8 +67,7 @@ test "a new call cuts the last one short, and leaves its reply written in full" 
 }
 
 test "each of many replays cuts the last one off, and starts the call again" {
-  tab = open_tab("/?canyon=260")
-  sing(tab, "1- 7- 1- 7- 1- 7-")
+  tab = after_singing(["1- 7- 1- 7- 1- 7-"], canyon: 260)
   heard = last_played()
   expect heard.count(cue => cue.starts_with("jackalope") and cue.ends_with("for 600")) == 22
   for _ in 0..30 {
@@ -185,7 +184,7 @@ test "a win is followed by the jackalope's own song, with a guitar" {
 
 test "the tame jackalope sings each step in the corral, unless it's muted" {
   tab = open_tab("/")
-  for name in ["Uphill", "Gallop"] { tab.click("Suspect {name}") }
+  suspect(tab, ["Uphill", "Gallop"])
   practice(tab, "5- 7")
   tab.click("Hear the hunch’s step 1")
   expect last_played()

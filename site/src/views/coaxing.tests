@@ -1,20 +1,22 @@
 import test_tabs { css, open_tab }
-import ../helpers { Silence, final_call, journal_size, marked_place, predict, sing, tap_in }
+import ../helpers {
+  Silence, after_singing, final_call, journal_size, marked_place, predict, sing, tap_in,
+}
 import ../sound/speaker { Speaker }
 import ../tune { notes, spoken }
 
 with test_tabs, Speaker = Silence {}
 
-fn coaxing_tab() -> test_tabs.BrowserTab {
+test "there's no coaxing until a call has been sung" {
   tab = open_tab("/")
   expect tab.is_disabled("Coax it out")
   sing(tab, "1 2 3")
-  tab.click("Coax it out")
-  tab
+  expect tab.is_enabled("Coax it out")
 }
 
 test "three right predictions draw the jackalope out a little at a time" {
-  tab = coaxing_tab()
+  tab = after_singing(["1 2 3"], canyon: 1)
+  tab.click("Coax it out")
   expect tab.is_visible("Final call 1 of 3")
   predict(tab, final_call(tab).reversed())
   expect tab.is_visible("Something stirs behind the boulder. 2 to go.")
@@ -33,7 +35,8 @@ test "three right predictions draw the jackalope out a little at a time" {
 }
 
 test "a miss shows both tunes, and sends the jackalope back into hiding" {
-  tab = coaxing_tab()
+  tab = after_singing(["1 2 3"], canyon: 1)
+  tab.click("Coax it out")
   first = final_call(tab)
   predict(tab, first.reversed())
   tab.click("Next call")
@@ -51,7 +54,8 @@ test "a miss shows both tunes, and sends the jackalope back into hiding" {
 }
 
 test "a final call's reply is neither played nor drawn before the prediction" {
-  tab = coaxing_tab()
+  tab = after_singing(["1 2 3"], canyon: 1)
+  tab.click("Coax it out")
   tab.click("Hear the final call")
   played = Speaker.play.calls.last() else panic("the call was played")
   expect played.args.cues.size == 4 and played.args.cues.all(cue => cue.voice == :cowhand)
@@ -60,7 +64,8 @@ test "a final call's reply is neither played nor drawn before the prediction" {
 }
 
 test "backing off brings the same call again, unless the player then tries it" {
-  tab = coaxing_tab()
+  tab = after_singing(["1 2 3"], canyon: 1)
+  tab.click("Coax it out")
   peeked = final_call(tab)
   tab.click("Back off")
   tab.click("Coax it out")
@@ -94,8 +99,7 @@ test "a missed prediction is marked where it first goes wrong" {
     ("1- 1- 1- 4 2 2 2", 6, "the real reply has run out"),
   )
 
-  tab = open_tab("/?canyon=8")
-  sing(tab, "1 5 6-")
+  tab = after_singing(["1 5 6-"], canyon: 8)
   tab.click("Coax it out")
   expect final_call(tab) == notes("6 4 7- 7-")
   predict(tab, notes(guess))

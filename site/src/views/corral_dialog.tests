@@ -1,16 +1,12 @@
-import test_tabs { BrowserTab, css, open_tab }
+import test_tabs { css, open_tab }
 import ../helpers {
-  Silence, choose_tricks, coax_out, newest_reply, predict, drawn, journal_size, marked_place,
-  practice, sing, steps, tap_in,
+  Silence, after_singing, choose_tricks, coax_out, drawn, journal_size, marked_place, newest_reply,
+  practice, predict, sing, steps, suspect, tap_in,
 }
 import ../sound/speaker { Speaker }
 import ../tune { notes }
 
 with test_tabs, Speaker = Silence {}
-
-fn suspect(tab: BrowserTab, names: [Str]) {
-  for name in names { tab.click("Suspect {name}") }
-}
 
 test "a tune is drawn after each trick, and practice adds nothing to the journal" {
   tab = open_tab("/?canyon=8")
@@ -43,8 +39,7 @@ test "the same hunch and tune give the same corral in any canyon" {
 }
 
 test "a call from the journal shows its real reply, and where the hunch goes wrong" {
-  tab = open_tab("/?canyon=8")
-  sing(tab, "1 5 6-")
+  tab = after_singing(["1 5 6-"], canyon: 8)
   suspect(tab, ["Backtrack", "Hiccup", "Waterhole"])
   tab.click("Practice call 1")
   expect steps(tab) == ["6- 5 1", "6- 5 1 1", "2- 3 7 7"] and drawn(tab, ".real") == "2- 3 3 7"
@@ -101,8 +96,7 @@ test "neither a reload nor another canyon keeps the corral's tune" {
 }
 
 test "a telling call is found once there are two hunches, and one press takes it to the grid" {
-  tab = open_tab("/?canyon=8")
-  sing(tab, "1 3 5-")
+  tab = after_singing(["1 3 5-"], canyon: 8)
   suspect(tab, ["Backtrack", "Hiccup", "Waterhole"])
   tab.click("Practice call 1")
   expect tab.is_disabled("Find a telling call")
@@ -133,8 +127,7 @@ test "hunches that always sing alike are said to, until one changes, and the tun
 }
 
 test "a missed final call can be practiced, and copied to the grid over its verdict" {
-  tab = open_tab("/?canyon=8")
-  sing(tab, "1 5 6-")
+  tab = after_singing(["1 5 6-"], canyon: 8)
   tab.click("Coax it out")
   predict(tab, notes("1"))
   tab.click("Practice call 2")

@@ -1,5 +1,5 @@
 import test_tabs { css, open_tab }
-import ../helpers { Silence, marked_place, sing }
+import ../helpers { Silence, after_singing, marked_place, sing, suspect }
 import ../sound/speaker { Speaker }
 
 with test_tabs, Speaker = Silence {}
@@ -25,7 +25,7 @@ test "the right tricks fit every reply only once they're in the right order" {
 
 test "a hunch holds three tricks, ruling one out makes room, and both outlast a reload" {
   tab = open_tab("/")
-  for name in ["Howl", "Uphill", "Hiccup"] { tab.click("Suspect {name}") }
+  suspect(tab, ["Howl", "Uphill", "Hiccup"])
   expect tab.is_disabled("Suspect Gallop")
   tab.click("Rule out Uphill")
   tab.click("Suspect Gallop")
@@ -37,9 +37,8 @@ test "a hunch holds three tricks, ruling one out makes room, and both outlast a 
 
 test "the journal marks the first place where the hunch goes wrong" {
   // The real reply is 2- 3 3 7.
-  tab = open_tab("/?canyon=8")
-  sing(tab, "1 5 6-")
-  for name in ["Backtrack", "Hiccup", "Waterhole"] { tab.click("Suspect {name}") }
+  tab = after_singing(["1 5 6-"], canyon: 8)
+  suspect(tab, ["Backtrack", "Hiccup", "Waterhole"])
   expect tab.name_of(css(".mismatch svg")) == "Hunch: long re, mi, ti, ti"
   expect marked_place(tab, ".mismatch") == 3
   expect tab.texts(css(".difference")) == ["Goes wrong at note 3: another pitch."]

@@ -1,5 +1,7 @@
 import test_tabs { BrowserTab, css, open_tab }
-import ../helpers { Silence, choose_tricks, marked_place, practice, sing, steps }
+import ../helpers {
+  Silence, after_singing, choose_tricks, marked_place, practice, sing, start_over, steps,
+}
 import ../sound/speaker { Speaker }
 import ../tune { notes }
 
@@ -8,8 +10,7 @@ with test_tabs, Speaker = Silence {}
 fn tricks(tab: BrowserTab, side: Str) -> List<Text> { tab.texts(css(".for-{side} .name")) }
 
 fn with_two_hunches(call: Str) -> BrowserTab {
-  tab = open_tab("/?canyon=8")
-  sing(tab, call)
+  tab = after_singing([call], canyon: 8)
   tab.click("Practice call 1")
   choose_tricks(tab, "hunch", ["Backtrack", "Hiccup", "Waterhole"])
   choose_tricks(tab, "rival", ["Hiccup", "Backtrack", "Waterhole"])
@@ -75,10 +76,9 @@ test "a rival takes three tricks, which stop being ruled out, and goes with its 
     expect tricks(tab, "rival").size == count
   }
 
-  for button in ["Close", "Canyons", "Start Echo Gulch over", "Start over", "Corral"] {
-    tab.click(button)
-  }
-
+  tab.click("Close")
+  start_over(tab, "Echo Gulch")
+  tab.click("Corral")
   expect tricks(tab, "rival").is_empty()
 }
 
@@ -126,8 +126,7 @@ test "on a phone, both hunches can be changed, and the longest steps are drawn a
 
 test "a mark on a later line of a long step is drawn round its own note" {
   // The real reply is 1- 7- 7- 1- 1- 7- 7- 1- 1- 3-, and the hunch puts a 2 before the last note.
-  tab = open_tab("/?canyon=2")
-  sing(tab, "1- 7- 1- 7- 1- 3-")
+  tab = after_singing(["1- 7- 1- 7- 1- 3-"], canyon: 2)
   tab.click("Practice call 1")
   choose_tricks(tab, "hunch", ["Hiccup", "Stepping Stone"])
   expect tab.texts(css(".corral .difference"))

@@ -1,5 +1,7 @@
 import test_tabs { BrowserTab, css, open_tab, wait }
-import ../helpers { Silence, coax_out, final_call, journal_size, predict, sing }
+import ../helpers {
+  Silence, after_singing, coax_out, final_call, journal_size, predict, sing, start_over,
+}
 import ../sound/speaker { Speaker }
 import ../tune { Tune, notes }
 
@@ -22,8 +24,7 @@ test "a win leads on to the next canyon, and its stars show on the map" {
 }
 
 test "the end of the trail leads to the open range" {
-  tab = open_tab("/?canyon=9")
-  sing(tab, "1")
+  tab = after_singing(["1"], canyon: 9)
   coax_out(tab, [:stepping_stone, :horse_trade, :heavy_load])
   tab.click("Dare a friend")
   dare = tab.copied() else panic("something was copied")
@@ -48,8 +49,7 @@ test "leaving takes no song or verdict along, and Back returns to the hunt" {
 }
 
 test "Back returns to a half-played random canyon, even after a reload" {
-  tab = open_tab("/?canyon=1001")
-  sing(tab, "1 2")
+  tab = after_singing(["1 2"], canyon: 1001)
   tab.visit("/")
   choose(tab, css(".stop:nth-child(4)"))
   sing(tab, "3")
@@ -96,15 +96,13 @@ test "today's canyon is the same for everybody, and another one tomorrow" {
 }
 
 test "starting over asks first, and clears only this canyon" {
-  tab = open_tab("/?canyon=2")
-  sing(tab, "1")
+  tab = after_singing(["1"], canyon: 2)
   tab.visit("/?canyon=1")
   sing(tab, "1")
   choose(tab, "Start Echo Gulch over")
   tab.press("escape")
   expect journal_size(tab) == 1
-  choose(tab, "Start Echo Gulch over")
-  tab.click("Start over")
+  start_over(tab, "Echo Gulch")
   expect journal_size(tab) == 0
   tab.visit("/?canyon=2")
   expect journal_size(tab) == 1
@@ -121,8 +119,7 @@ test "after starting over, a final call is never one whose reply has been shown"
     expect not answered.has(asked)
     answered.push(asked)
     predict(tab, if is_right { asked.reversed() } else { notes("1") })
-    choose(tab, "Start Echo Gulch over")
-    tab.click("Start over")
+    start_over(tab, "Echo Gulch")
     tab.reload()
   }
 }
@@ -134,8 +131,7 @@ test "starting over takes away the stars, hints and hunch, and leaves nothing mo
   tab.click("Suspect Howl")
   sing(tab, "1 2")
   coax_out(tab, [:backtrack])
-  choose(tab, "Start Echo Gulch over")
-  tab.click("Start over")
+  start_over(tab, "Echo Gulch")
   expect tab.count(css(".hint")) == 0 and tab.count(css(".hunch")) == 0
   tab.click("Canyons")
   expect tab.texts(css(".stop span"))[0] == "☆☆☆" and not tab.is_visible("Start Echo Gulch over")

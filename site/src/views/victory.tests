@@ -1,5 +1,5 @@
 import test_tabs { css, open_tab }
-import ../helpers { Silence, coax_out, predict, sing }
+import ../helpers { Silence, after_singing, coax_out, predict, sing }
 import ../sound/speaker { Speaker }
 import ../tune { notes }
 
@@ -49,8 +49,7 @@ test "hints name the tricks in order, only after a yes, and cost their star" {
 }
 
 test "the secret is shown at work, from the last call to its reply" {
-  tab = open_tab("/?canyon=4")
-  sing(tab, "1")
+  tab = after_singing(["1"], canyon: 4)
   coax_out(tab, [:waterhole, :horse_trade])
   stages = [1, 2, 3].map(n => tab.name_of(css(".victory li:nth-child({n}) .chart")))
   expect stages == [
