@@ -14,7 +14,7 @@ test "the address picks the canyon, whose tricks act in their order" {
 
   // Hiccup makes 1 2- 6 6, Backtrack makes 6 6 2- 1, and Waterhole makes 2 2 6- 7.
   helpers.sing(tab, "1 2- 6")
-  expect newest_reply(tab) == "Reply: re, re, long la, ti"
+  expect newest_reply(tab) == "2 2 6- 7"
 }
 
 test "an address that names no canyon opens the last one that was played" {
@@ -131,7 +131,7 @@ test "whatever a tab has missed, a call that's sent ends up in the journal or st
   })
 
   helpers.sing(tab, "3 4 5")
-  was_sung = newest_reply(tab) == "Reply: sol, fa, mi"
+  was_sung = newest_reply(tab) == "5 4 3"
   expect was_sung == (missed == "call")
 
   // The grid goes along to another canyon, where it can be seen.
@@ -215,7 +215,7 @@ test "a round that the first release saved goes on" {
   tab = open_tab("/")
   store_save(tab, first_release_save)
   tab.reload()
-  expect final_call(tab) == notes("7 5- 6- 3") and newest_reply(tab) == "Reply: long sol, mi, do"
+  expect final_call(tab) == notes("7 5- 6- 3") and newest_reply(tab) == "5- 3 1"
 }
 
 test "a round that was saved before the corral keeps its notebook and its tried calls" {

@@ -4,7 +4,7 @@ import ./chain { reply }
 import ./sound/score { Cue }
 import ./sound/speaker { Speaker }
 import ./tricks { Trick }
-import ./tune { Note, Tune, notes, step_name }
+import ./tune { Note, Tune, notes }
 
 // With this speaker, a test doesn't need a real browser.
 pub data Silence {}
@@ -14,15 +14,19 @@ pub Silence is Speaker {
   fn hush(self) {}
 }
 
+// These are written out again, and not taken from the page, so that a change there shows up here.
+const step_names: List<Text> = ["do", "re", "mi", "fa", "sol", "la", "ti"]
+const save_key = "jackalope.travels"
+
 pub fn tap_in(tab: BrowserTab, tune: [Note]) {
   for at, note in tune {
-    tab.click("Add {step_name(note.step)}")
+    tab.click("Add {step_names[note.step - 1]}")
     if note.is_long() { tab.click("Hold note {at + 1}") }
   }
 }
 
-pub fn sing(tab: BrowserTab, written: Str) {
-  tap_in(tab, notes(written))
+pub fn sing(tab: BrowserTab, tune: Str) {
+  tap_in(tab, notes(tune))
   tab.click("Sing it")
 }
 
@@ -37,83 +41,15 @@ pub fn suspect(tab: BrowserTab, names: [Str]) {
   for name in names { tab.click("Suspect {name}") }
 }
 
-pub fn start_over(tab: BrowserTab, canyon_name: Str) {
-  for button in ["Canyons", "Start {canyon_name} over", "Start over"] { tab.click(button) }
-}
-
-pub fn newest_reply(tab: BrowserTab) -> Text {
-  tab.name_of(css(".journal li:first-child [aria-label^=Reply]"))
-}
-
-pub fn journal_size(tab: BrowserTab) -> Int { tab.count(css(".journal li")) }
-
-// The journal's calls, oldest first.
-pub fn calls(tab: BrowserTab) -> List<Text> {
-  List.filled_by(journal_size(tab), at => {
-    drawn(tab, ".journal li:nth-last-child({at + 1})", chart: "[aria-label^='Call:']")
-  })
-}
-
-pub fn grid(tab: BrowserTab) -> Text {
-  List
-    .filled_by(tab.count(css(".turn .column")), at => {
-      step = [1, 2, 3, 4, 5, 6, 7].first_where(step => {
-        tab.is_checked("Note {at + 1}: {step_name(step)}")
-      })
-
-      is_long = tab.attribute("Hold note {at + 1}", "aria-pressed") == "true"
-      "{step else panic("a note has a step")}{if is_long { "-" } else { "" }}"
-    })
-    .join(" ")
-}
-
-pub fn practice(tab: BrowserTab, written: Str) {
+pub fn practice(tab: BrowserTab, tune: Str) {
   tab.click("Corral")
-  tap_in(tab, notes(written))
+  tap_in(tab, notes(tune))
 }
-
-pub fn final_call(tab: BrowserTab) -> Tune { read_chart(tab, ".question [role=img]") }
 
 pub fn choose_tricks(tab: BrowserTab, side: Str, names: [Str]) {
   tab.click("Tricks for the {side}")
   for name in names { tab.click(name) }
   tab.press("escape")
-}
-
-pub fn steps(tab: BrowserTab, side: Str = "hunch") -> List<Text> {
-  rows = ".for-{side} .step"
-  List.filled_by(tab.count(css(rows)), at => drawn(tab, "{rows}:nth-child({at + 1})"))
-}
-
-// The chart inside an element, written as `notes` reads it.
-pub fn drawn(tab: BrowserTab, within: Str, chart: Str = "[role=img]") -> Text {
-  read_chart(tab, "{within} {chart}")
-    .map(note => "{note.step}{if note.is_long() { "-" } else { "" }}")
-    .join(" ")
-}
-
-// Reads a tune off the page, as a screen reader would.
-fn read_chart(tab: BrowserTab, chart: Str) -> Tune {
-  (_, some(words)) = tab.name_of(css(chart)).cut(':') else panic("it has a label")
-  words.split(',').list().map(word => {
-    step = [1, 2, 3, 4, 5, 6, 7].first_where(step => word.ends_with(step_name(step)))
-    Note {
-      step: step else panic("it names a step"),
-      beats: if word.contains("long") { 2 } else { 1 },
-    }
-  })
-}
-
-// Which note the mark is drawn at, counting from 1.
-pub fn marked_place(tab: BrowserTab, within: Str) -> Int? {
-  mark = "{within} .mark"
-  if tab.count(css(mark)) == 0 { return none }
-  left = tab.attribute(css(mark), "x")?.to_float() else panic("a mark has a place")
-  chart = "{within} svg:has(.mark)"
-  1 + List.filled_by(tab.count(css("{chart} .note")), at => at + 1).count(n => {
-    moved = tab.attribute(css("{chart} g:nth-of-type({n})"), "transform") else ""
-    (moved["translate(".size..].cut(' ').0.to_float() else panic("a note has a place")) < left
-  })
 }
 
 pub fn predict(tab: BrowserTab, tune: [Note]) {
@@ -131,15 +67,8 @@ pub fn coax_out(tab: BrowserTab, tricks: [Trick]) -> ignorable List<Tune> {
   })
 }
 
-// This is written out again, and not taken from the page, so that a change there shows up here.
-const save_key = "jackalope.travels"
-
-pub fn saved_text(tab: BrowserTab) -> Text {
-  tab.stored(:local, save_key) else panic("the game has been saved")
-}
-
-pub fn store_save(tab: BrowserTab, text: Str, is_heard: Bool = true) {
-  tab.store(:local, save_key, text, is_heard: is_heard)
+pub fn start_over(tab: BrowserTab, canyon_name: Str) {
+  for button in ["Canyons", "Start {canyon_name} over", "Start over"] { tab.click(button) }
 }
 
 // Opens a tab on the same game, has `play` move on in it, and gives `tab` the new save without
@@ -150,4 +79,74 @@ pub fn play_behind_its_back(tab: BrowserTab, play: fn(BrowserTab)) -> BrowserTab
   play(other)
   store_save(tab, saved_text(other), is_heard: false)
   other
+}
+
+pub fn saved_text(tab: BrowserTab) -> Text {
+  tab.stored(:local, save_key) else panic("the game has been saved")
+}
+
+pub fn store_save(tab: BrowserTab, text: Str, is_heard: Bool = true) {
+  tab.store(:local, save_key, text, is_heard: is_heard)
+}
+
+// Reads a tune off the page, as a screen reader would. Every word has to be just right.
+fn read_chart(tab: BrowserTab, chart: Str) -> Tune {
+  (_, some(words)) = tab.name_of(css(chart)).cut_text(": ") else panic("it has a label")
+  words.split_text(", ").list().map(word => {
+    name = word.strip_prefix("long ") else word
+    step = 1 + (step_names.find(name) else panic("it names a step"))
+    Note { step, beats: if name == word { 1 } else { 2 } }
+  })
+}
+
+// The opposite of `notes`. The tests compare tunes in this form, as in "1 3 5-".
+pub fn written(tune: [Note]) -> Text {
+  tune.map(note => "{note.step}{if note.is_long() { "-" } else { "" }}").join(" ")
+}
+
+// The tune in the one chart inside an element, or in the one there that has this label.
+pub fn drawn(tab: BrowserTab, within: Str, label: Str? = none) -> Text {
+  chart = if label is some(name) { "[aria-label^='{name}: ']" } else { "[role=img]" }
+  written(read_chart(tab, "{within} {chart}"))
+}
+
+pub fn final_call(tab: BrowserTab) -> Tune { read_chart(tab, ".question [role=img]") }
+
+pub fn journal_size(tab: BrowserTab) -> Int { tab.count(css(".journal li")) }
+
+// The journal's calls, oldest first.
+pub fn calls(tab: BrowserTab) -> List<Text> {
+  List.filled_by(journal_size(tab), at => {
+    drawn(tab, ".journal li:nth-last-child({at + 1})", label: "Call")
+  })
+}
+
+pub fn newest_reply(tab: BrowserTab) -> Text {
+  drawn(tab, ".journal li:first-child", label: "Reply")
+}
+
+// The tune in the grid that's outside the corral.
+pub fn grid(tab: BrowserTab) -> Text {
+  written(List.filled_by(tab.count(css(".turn .column")), at => {
+    checked = step_names.find_where(name => tab.is_checked("Note {at + 1}: {name}"))
+    is_long = tab.attribute("Hold note {at + 1}", "aria-pressed") == "true"
+    Note { step: 1 + (checked else panic("a note has a step")), beats: if is_long { 2 } else { 1 } }
+  }))
+}
+
+pub fn steps(tab: BrowserTab, side: Str = "hunch") -> List<Text> {
+  rows = ".for-{side} .step"
+  List.filled_by(tab.count(css(rows)), at => drawn(tab, "{rows}:nth-child({at + 1})"))
+}
+
+// Which note the mark is drawn at, counting from 1.
+pub fn marked_place(tab: BrowserTab, within: Str) -> Int? {
+  mark = "{within} .mark"
+  if tab.count(css(mark)) == 0 { return none }
+  left = tab.attribute(css(mark), "x")?.to_float() else panic("a mark has a place")
+  chart = "{within} svg:has(.mark)"
+  1 + List.filled_by(tab.count(css("{chart} .note")), at => at + 1).count(n => {
+    moved = tab.attribute(css("{chart} g:nth-of-type({n})"), "transform") else ""
+    (moved["translate(".size..].cut(' ').0.to_float() else panic("a note has a place")) < left
+  })
 }

@@ -10,7 +10,7 @@ test "a call can be typed, mended, sung and heard again" {
     tab.press(key)
   }
 
-  expect journal_size(tab) == 1 and newest_reply(tab) == "Reply: long ti, do"
+  expect journal_size(tab) == 1 and newest_reply(tab) == "7- 1"
   plays = Speaker.play.calls.size
   for key in ["r", "m", "r"] { tab.press(key) }
   expect Speaker.play.calls.size == plays + 1
@@ -22,7 +22,7 @@ test "Enter presses the button that has the focus, until a note is typed" {
   expect tab.is_visible("1 of 6 notes") and journal_size(tab) == 0
   tab.press("5")
   tab.press("enter")
-  expect newest_reply(tab) == "Reply: sol, fa"
+  expect newest_reply(tab) == "5 4"
 }
 
 test "Enter sings a half-made call after backing off" {
@@ -32,7 +32,7 @@ test "Enter sings a half-made call after backing off" {
   tab.press_in("Coax it out", "enter")
   tab.press_in("Back off", "enter")
   tab.press("enter")
-  expect newest_reply(tab) == "Reply: fa, mi"
+  expect newest_reply(tab) == "4 3"
 }
 
 test "Enter sings from every panel that can hold the focus" {

@@ -23,7 +23,7 @@ test "a slip is taken back and corrected, and there's no second chance, even aft
   expect calls(tab) == ["1 2"] and with_the_button(tab).is_empty()
 
   for button in ["Hold note 3", "Sing it"] { tab.click(button) }
-  expect newest_reply(tab) == "Reply: long mi, sol, ti" and counts(tab) == ["2 calls · par 7", "4"]
+  expect newest_reply(tab) == "3- 5 7" and counts(tab) == ["2 calls · par 7", "4"]
   expect with_the_button(tab).is_empty()
   tab.reload()
   expect calls(tab) == ["1 2", "1 3 5-"] and with_the_button(tab).is_empty()
@@ -41,7 +41,7 @@ test "the hunch and the corral go by the journal without it, and it can be sung 
   tab.click("Practice it")
   expect helpers.steps(tab) == ["4 1", "4 1 1", "4 7 7"] and tab.count(css(".corral .real")) == 0
   for button in ["Close", "Sing it"] { tab.click(button) }
-  expect newest_reply(tab) == "Reply: fa, fa, ti" and counts(tab) == ["2 calls · par 7", "2"]
+  expect newest_reply(tab) == "4 4 7" and counts(tab) == ["2 calls · par 7", "2"]
   tab.click("Practice call 2")
   expect drawn(tab, ".corral .real") == "4 4 7"
 }

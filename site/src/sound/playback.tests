@@ -105,7 +105,7 @@ test "muting in another tab silences a tune here, until it's played again" {
   other.click("Mute")
   expect tab.attribute("Mute", "aria-pressed") == "false" and tab.count(css(".song .unsung")) > 0
   wait(5s)
-  expect drawn(tab, ".journal", chart: "[aria-label^=Reply]") == "1- 1- 7- 7- 1- 1- 7- 7- 1- 1- 7-"
+  expect drawn(tab, ".journal", label: "Reply") == "1- 1- 7- 7- 1- 1- 7- 7- 1- 1- 7-"
   expect tab.count(css(".unsung")) == 0 and Speaker.play.calls.size == plays
   tab.press("r")
   expect last_played() == heard and Speaker.play.calls.size == plays + 1

@@ -9,7 +9,7 @@ test "a call gets its reply, and the grid is cleared for the next" {
   tab = open_tab("/")
   expect tab.is_disabled("Sing it")
   sing(tab, "1- 2 5")
-  expect newest_reply(tab) == "Reply: sol, re, long do"
+  expect newest_reply(tab) == "5 2 1-"
   expect tab.is_visible("0 of 6 notes") and tab.is_disabled("Sing it")
 }
 
@@ -22,7 +22,7 @@ test "notes can be added in the lanes, moved, held, let go and removed" {
   tab.click("Remove note 1")
   expect tab.is_checked("Note 1: re") and tab.is_checked("Note 2: ti")
   tab.click("Sing it")
-  expect newest_reply(tab) == "Reply: la, long ti, re"
+  expect newest_reply(tab) == "6 7- 2"
 }
 
 test "a seventh note isn't taken, and Clear empties the grid" {

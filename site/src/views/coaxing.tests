@@ -1,9 +1,10 @@
 import test_tabs { css, open_tab }
 import ../helpers {
-  Silence, after_singing, final_call, journal_size, marked_place, predict, sing, tap_in,
+  Silence, after_singing, drawn, final_call, journal_size, marked_place, predict, sing, tap_in,
+  written,
 }
 import ../sound/speaker { Speaker }
-import ../tune { notes, spoken }
+import ../tune { notes }
 
 with test_tabs, Speaker = Silence {}
 
@@ -30,7 +31,7 @@ test "three right predictions draw the jackalope out a little at a time" {
   predict(tab, last_reply)
   expect tab.name_of(css(".hideout")) == "A jackalope, out in the open"
   expect tab.texts(css(".victory h3")) == ["1. Backtrack"]
-  expect tab.name_of(css(".victory [aria-label^=After]")) == "After Backtrack: {spoken(last_reply)}"
+  expect drawn(tab, ".victory", label: "After Backtrack") == written(last_reply)
   expect tab.texts(css(".journal .tag")) == ["Predicted", "Predicted", "Predicted"]
 }
 
@@ -42,9 +43,8 @@ test "a miss shows both tunes, and sends the jackalope back into hiding" {
   tab.click("Next call")
   second = final_call(tab)
   predict(tab, notes("1 2 3 4 5 6 7 1-"))
-  expect tab.name_of(css("[aria-label^='You predicted']"))
-    == "You predicted: do, re, mi, fa, sol, la, ti, long do"
-  expect tab.name_of(css("[aria-label^='It yodeled']")) == "It yodeled: {spoken(second.reversed())}"
+  expect drawn(tab, ".outcome", label: "You predicted") == "1 2 3 4 5 6 7 1-"
+  expect drawn(tab, ".outcome", label: "It yodeled") == written(second.reversed())
   expect tab.name_of(css(".hideout")) == "The tips of two antlers, behind a boulder"
   expect tab.texts(css(".journal .tag")) == ["Missed", "Predicted"]
 
@@ -103,8 +103,7 @@ test "a missed prediction is marked where it first goes wrong" {
   tab.click("Coax it out")
   expect final_call(tab) == notes("6 4 7- 7-")
   predict(tab, notes(guess))
-  expect tab.name_of(css("[aria-label^='It yodeled']"))
-    == "It yodeled: long do, long do, long do, fa, re"
+  expect drawn(tab, ".outcome", label: "It yodeled") == "1- 1- 1- 4 2"
   expect marked_place(tab, ".outcome") == place
   expect tab.texts(css("#miss .difference")) == ["Goes wrong at note {place}: {words}."]
   expect tab.attribute("Keep listening", "aria-describedby") == "outcome miss"

@@ -111,7 +111,7 @@ test "a telling call is found once there are two hunches, and one press takes it
     and journal_size(tab) == 1
     and Speaker.play.calls.size == plays
   tab.press("enter")
-  expect newest_reply(tab) == "Reply: fa, fa, ti"
+  expect newest_reply(tab) == "4 4 7"
 }
 
 test "hunches that always sing alike are said to, until one changes, and the tune stays" {

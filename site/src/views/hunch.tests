@@ -1,5 +1,5 @@
 import test_tabs { css, open_tab }
-import ../helpers { Silence, after_singing, marked_place, sing, suspect }
+import ../helpers { Silence, after_singing, drawn, marked_place, sing, suspect }
 import ../sound/speaker { Speaker }
 
 with test_tabs, Speaker = Silence {}
@@ -11,10 +11,10 @@ test "the right tricks fit every reply only once they're in the right order" {
   sing(tab, "2 5-")
   tab.click("Suspect Gallop")
   expect tab.texts(css(".fit")) == ["Fits 1 of 2 replies"]
-  expect tab.name_of(css(".mismatch svg")) == "Hunch: re, sol"
+  expect drawn(tab, ".mismatch", label: "Hunch") == "2 5"
   tab.click("Suspect Howl")
   expect tab.texts(css(".fit")) == ["Fits 0 of 2 replies"]
-  expect tab.name_of(css("li:last-child .mismatch svg")) == "Hunch: re, long sol"
+  expect drawn(tab, "li:last-child .mismatch", label: "Hunch") == "2 5-"
 
   tab.press_in("Move Howl", "space")
   tab.press("left")
@@ -39,7 +39,7 @@ test "the journal marks the first place where the hunch goes wrong" {
   // The real reply is 2- 3 3 7.
   tab = after_singing(["1 5 6-"], canyon: 8)
   suspect(tab, ["Backtrack", "Hiccup", "Waterhole"])
-  expect tab.name_of(css(".mismatch svg")) == "Hunch: long re, mi, ti, ti"
+  expect drawn(tab, ".mismatch", label: "Hunch") == "2- 3 7 7"
   expect marked_place(tab, ".mismatch") == 3
   expect tab.texts(css(".difference")) == ["Goes wrong at note 3: another pitch."]
 

@@ -1,5 +1,5 @@
 import test_tabs { css, open_tab, role, wait }
-import ../helpers { Silence, journal_size, newest_reply, sing }
+import ../helpers { Silence, calls, journal_size, newest_reply, sing }
 import ../sound/speaker { Speaker }
 
 with test_tabs, Speaker = Silence {}
@@ -10,8 +10,7 @@ test "the newest call is on top, and one that's sung twice is listed once" {
   sing(tab, "2 7")
   sing(tab, "1 3 5-")
   expect tab.texts(css(".journal h3")) == ["Call 2", "Call 1"]
-  expect tab.name_of(css(".journal li:first-child [aria-label^=Call]")) == "Call: re, ti"
-  expect newest_reply(tab) == "Reply: ti, re"
+  expect calls(tab) == ["1 3 5-", "2 7"] and newest_reply(tab) == "7 2"
 }
 
 test "a reply is drawn with each note at its step and its beat" {
@@ -40,7 +39,7 @@ test "an earlier call can be varied" {
   tab.click("Vary call 1")
   tab.click("Note 1: sol")
   tab.click("Sing it")
-  expect journal_size(tab) == 3 and newest_reply(tab) == "Reply: mi, long re, sol"
+  expect journal_size(tab) == 3 and newest_reply(tab) == "3 2- 5"
 }
 
 test "the keyboard can find out what par is for" {

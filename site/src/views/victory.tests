@@ -1,5 +1,5 @@
 import test_tabs { css, open_tab }
-import ../helpers { Silence, after_singing, coax_out, predict, sing }
+import ../helpers { Silence, after_singing, coax_out, drawn, predict, sing }
 import ../sound/speaker { Speaker }
 import ../tune { notes }
 
@@ -51,10 +51,7 @@ test "hints name the tricks in order, only after a yes, and cost their star" {
 test "the secret is shown at work, from the last call to its reply" {
   tab = after_singing(["1"], canyon: 4)
   coax_out(tab, [:waterhole, :horse_trade])
-  stages = [1, 2, 3].map(n => tab.name_of(css(".victory li:nth-child({n}) .chart")))
-  expect stages == [
-    "The call: sol, long la, long sol, ti",
-    "After Waterhole: mi, long re, long mi, do",
-    "After Horse Trade: long mi, re, mi, long do",
-  ]
+  expect drawn(tab, ".victory li:nth-child(1)", label: "The call") == "5 6- 5- 7"
+  expect drawn(tab, ".victory li:nth-child(2)", label: "After Waterhole") == "3 2- 3- 1"
+  expect drawn(tab, ".victory li:nth-child(3)", label: "After Horse Trade") == "3- 2 3 1-"
 }
