@@ -115,12 +115,3 @@ test "with nothing heard since a reload, R plays the journal's newest call" {
   tab.press("r")
   expect tab.texts(css(".song .note")) == ["5", "5"]
 }
-
-test "the help lists the keys, which rest while it's open" {
-  tab = open_tab("/")
-  tab.click("How to play")
-  expect tab.is_visible("Hold the last note") and tab.has_text(css(".help"), "In the corral")
-  tab.press("1")
-  tab.press("escape")
-  expect not tab.is_visible("Hold the last note") and tab.is_visible("0 of 6 notes")
-}

@@ -1,12 +1,16 @@
 // What can be seen and reached, in windows of every size.
 import json
-import test_tabs { BoundingBox, BrowserTab, css, open_blank_tab }
+import test_tabs { BoundingBox, BrowserTab, css, open_blank_tab, open_tab, wait }
 import ./canyon { Number }
 import ./chain { reply }
-import ./helpers { Silence, coax_out, drawn, journal_size, sing, store_save, suspect }
+import ./helpers {
+  Silence, after_singing, choose_tricks, coax_out, drawn, grid, journal_size, practice, sing, steps,
+  store_save, suspect,
+}
 import ./sound/speaker { Speaker }
 import ./travels { Travels, Visit }
 import ./tricks { Trick }
+import ./tune { notes }
 
 with test_tabs, Speaker = Silence {}
 
@@ -38,6 +42,68 @@ fn is_in_sight(tab: BrowserTab, screen: Screen, part: Str) -> Bool {
 fn can_be_scrolled_to(tab: BrowserTab, screen: Screen, part: Str) -> Bool {
   tab.hover(part)
   is_in_sight(tab, screen, part)
+}
+
+test "the page fits a phone, a tablet and a laptop, even with a very long reply" {
+  tab = after_singing(["1 3 5 7 5 3"], canyon: 9)
+  tab.click("Suspect Stepping Stone")
+  tab.click("Coax it out")
+  for width in [320, 390, 800, 1200] {
+    tab.resize(width, 800)
+    expect not tab.overflows_horizontally(css("html"))
+    expect not tab.overflows_horizontally(css(".question"))
+  }
+}
+
+test "the corral and its buttons fit a phone, a tablet and a laptop" {
+  set_time_limit(120s)
+  tab = after_singing(["1 3 5 7 5 3"], canyon: 9)
+  for button in ["Suspect Stepping Stone", "Suspect Horse Trade", "Add do", "Practice call 1"] {
+    tab.click(button)
+  }
+
+  for width in [320, 390, 800, 1200] {
+    tab.resize(width, 800)
+    for part in ["html", ".corral"] { expect not tab.overflows_horizontally(css(part)) }
+  }
+}
+
+test "on a phone, both hunches can be changed, and the longest steps are drawn at full size" {
+  set_time_limit(120s)
+  tab = open_tab("/?canyon=8")
+  tab.resize(390, 800)
+  practice(tab, "1- 7- 1- 7- 1- 7-")
+  choose_tricks(tab, "hunch", ["Waterhole", "Hiccup", "Gallop"])
+  choose_tricks(tab, "rival", ["Hiccup", "Gallop", "Horse Trade"])
+  expect steps(tab).map(step => notes(step).size) == [6, 11, 22]
+  expect not tab.overflows_horizontally(css("html"))
+    and not tab.overflows_horizontally(css(".corral"))
+
+  // A short note is 19 pixels wide and a long one 41, with a pixel more for the outline.
+  sung = (steps(tab) + steps(tab, side: "rival")).flat_map(step => notes(step))
+  boxes = tab.bounding_boxes(css(".step .note rect"))
+  expect boxes.size == sung.size
+  for at, box in boxes {
+    expect (box.width - if sung[at].is_long() { 41.5 } else { 19.5 }).abs() <= 0.6
+    expect 0.0 < box.x and box.x + box.width < 390.0
+    expect boxes[..at].all(
+      other => (other.x - box.x).abs() >= 19.0 or (other.y - box.y).abs() >= 19.0
+    )
+  }
+}
+
+test "on a phone, Take it back fits beside a very long reply, and brings the grid into sight" {
+  set_time_limit(120s)
+  tab = open_on(Screen { width: 320, height: 568, is_touched: true })
+  tab.visit("/?canyon=9")
+  sing(tab, "1 3 5 7 5 3")
+  button = tab.bounding_box("Take it back")
+  expect button.x >= 0.0 and button.x + button.width <= 320.0 and button.height >= 32.0
+  tab.tap("Take it back")
+  wait(1s)
+  expect journal_size(tab) == 0 and grid(tab) == "1 3 5 7 5 3"
+  shown = tab.bounding_box(css("#composer"))
+  expect shown.y >= -1.0 and shown.y + shown.height <= 569.0
 }
 
 test "on a phone held sideways, each reply can be seen, and a call taken back" {

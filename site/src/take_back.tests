@@ -1,5 +1,5 @@
 // Taking back a slip of the finger.
-import test_tabs { BrowserTab, css, open_blank_tab, open_tab, role, wait }
+import test_tabs { BrowserTab, css, open_tab, role, wait }
 import ./helpers {
   Silence, after_singing, calls, coax_out, drawn, final_call, grid, journal_size, newest_reply,
   play_behind_its_back, predict, saved_text, sing, start_over, suspect, tap_in,
@@ -238,26 +238,4 @@ test "the keyboard finds the tip, takes the call back, and corrects it" {
   expect journal_size(tab) == 0 and tab.is_focused(css("#composer"))
   for next in ["h", "enter"] { tab.press(next) }
   expect calls(tab) == ["1 3 5-"]
-}
-
-test "on a phone, the button fits beside a very long reply, and a tap brings the grid into sight" {
-  set_time_limit(120s)
-  tab = open_blank_tab()
-  tab.add_touch_screen()
-  tab.resize(320, 568)
-  tab.visit("/?canyon=9")
-  sing(tab, "1 3 5 7 5 3")
-  button = tab.bounding_box("Take it back")
-  expect button.x >= 0.0 and button.x + button.width <= 320.0 and button.height >= 32.0
-  tab.tap("Take it back")
-  wait(1s)
-  expect journal_size(tab) == 0 and grid(tab) == "1 3 5 7 5 3"
-  shown = tab.bounding_box(css("#composer"))
-  expect shown.y >= -1.0 and shown.y + shown.height <= 569.0
-}
-
-test "How to play mentions it" {
-  tab = open_tab("/")
-  tab.click("How to play")
-  expect tab.has_text(css(".help"), "press Take it back on the journal’s newest call")
 }

@@ -1,7 +1,7 @@
 import test_tabs { css, open_tab }
 import ../helpers {
-  Silence, after_singing, drawn, final_call, journal_size, marked_place, predict, sing, tap_in,
-  written,
+  Silence, after_singing, drawn, final_call, journal_size, marked_place, predict, saved_text, sing,
+  store_save, tap_in, written,
 }
 import ../sound/speaker { Speaker }
 import ../tune { notes }
@@ -107,4 +107,15 @@ test "a missed prediction is marked where it first goes wrong" {
   expect marked_place(tab, ".outcome") == place
   expect tab.texts(css("#miss .difference")) == ["Goes wrong at note {place}: {words}."]
   expect tab.attribute("Keep listening", "aria-describedby") == "outcome miss"
+}
+
+test "the player is told if there are no fair calls to ask" {
+  tab = open_tab("/")
+  sing(tab, "1 2")
+  text = saved_text(tab)
+
+  // No canyon has this jackalope, whose second trick always hides its first.
+  store_save(tab, text.replace(`"backtrack"`, `"hiccup","tight_lip"`))
+  tab.click("Coax it out")
+  expect tab.screen().contains("tried every call") and tab.is_visible("Your call")
 }

@@ -3,7 +3,6 @@ import ../helpers {
   Silence, after_singing, choose_tricks, marked_place, practice, sing, start_over, steps,
 }
 import ../sound/speaker { Speaker }
-import ../tune { notes }
 
 with test_tabs, Speaker = Silence {}
 
@@ -98,30 +97,6 @@ test "a rival can be chosen, reordered and dropped by the keys, which leave the 
   tab.press_in("Drop rival’s Backtrack", "enter")
   tab.press("7")
   expect steps(tab, side: "rival") == ["2 5 7"]
-}
-
-test "on a phone, both hunches can be changed, and the longest steps are drawn at full size" {
-  set_time_limit(120s)
-  tab = open_tab("/?canyon=8")
-  tab.resize(390, 800)
-  practice(tab, "1- 7- 1- 7- 1- 7-")
-  choose_tricks(tab, "hunch", ["Waterhole", "Hiccup", "Gallop"])
-  choose_tricks(tab, "rival", ["Hiccup", "Gallop", "Horse Trade"])
-  expect steps(tab).map(step => notes(step).size) == [6, 11, 22]
-  expect not tab.overflows_horizontally(css("html"))
-    and not tab.overflows_horizontally(css(".corral"))
-
-  // A short note is 19 pixels wide and a long one 41, with a pixel more for the outline.
-  sung = (steps(tab) + steps(tab, side: "rival")).flat_map(step => notes(step))
-  boxes = tab.bounding_boxes(css(".step .note rect"))
-  expect boxes.size == sung.size
-  for at, box in boxes {
-    expect (box.width - if sung[at].is_long() { 41.5 } else { 19.5 }).abs() <= 0.6
-    expect 0.0 < box.x and box.x + box.width < 390.0
-    expect boxes[..at].all(
-      other => (other.x - box.x).abs() >= 19.0 or (other.y - box.y).abs() >= 19.0
-    )
-  }
 }
 
 test "a mark on a later line of a long step is drawn round its own note" {
