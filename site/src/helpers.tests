@@ -125,11 +125,15 @@ pub fn newest_reply(tab: BrowserTab) -> Text {
   drawn(tab, ".journal li:first-child", label: "Reply")
 }
 
-// The tune in the grid that's outside the corral.
-pub fn grid(tab: BrowserTab) -> Text {
-  written(List.filled_by(tab.count(css(".turn .column")), at => {
-    checked = step_names.find_where(name => tab.is_checked("Note {at + 1}: {name}"))
-    is_long = tab.attribute("Hold note {at + 1}", "aria-pressed") == "true"
+// The tune in the turn's grid, or else in the corral's.
+pub fn grid(tab: BrowserTab, within: Str = ".turn") -> Text {
+  written(List.filled_by(tab.count(css("{within} .column")), at => {
+    checked = step_names.find_where(name => {
+      tab.is_checked(css("{within} [aria-label='Note {at + 1}: {name}']"))
+    })
+
+    hold = css("{within} [aria-label='Hold note {at + 1}']")
+    is_long = tab.attribute(hold, "aria-pressed") == "true"
     Note { step: 1 + (checked else panic("a note has a step")), beats: if is_long { 2 } else { 1 } }
   }))
 }

@@ -1,8 +1,8 @@
 // Saves that are reloaded, damaged, refused, or written by an earlier release.
 import test_tabs { css, open_tab }
 import ./helpers {
-  Silence, coax_out, final_call, journal_size, newest_reply, predict, saved_text, sing, steps,
-  store_save,
+  Silence, after_singing, calls, coax_out, final_call, journal_size, newest_reply, predict,
+  saved_text, sing, steps, store_save,
 }
 import ./sound/speaker { Speaker }
 import ./tune { notes }
@@ -103,4 +103,33 @@ test "a hunt that was saved before calls could be taken back has its chance" {
   tab.reload()
   for button in ["Back off", "Take it back"] { tab.click(button) }
   expect journal_size(tab) == 0 and tab.is_visible("3 of 6 notes")
+}
+
+const slip = `[{"step":6,"beats":1},{"step":4,"beats":1},{"step":7,"beats":2},{"step":7,"beats":2}]`
+
+// An earlier release wrote this, once 1 5 6- and 6 4 7- 7- were sung and the second taken back.
+const taken_back_save = `{"last_canyon":8,"visits":[[8,{"hunt":{`
+  + `"secret":["hiccup","backtrack","waterhole"],`
+  + `"journal":[{"call":[{"step":1,"beats":1},{"step":5,"beats":1},{"step":6,"beats":2}]}],`
+  + `"final_calls":[],"guesses":[],"hint_count":0,`
+  + `"earlier_calls":[`
+  + slip
+  + `],"taken_back":`
+  + slip
+  + `},`
+  + `"notebook":{"hunch":[],"rival":[],"ruled_out":[]}}]]}`
+
+test "a call that an earlier release took back stays tried, and the chance stays used" {
+  tab = open_tab("/?canyon=8")
+  store_save(tab, taken_back_save)
+  tab.reload()
+  expect calls(tab) == ["1 5 6-"] and not tab.is_visible("Take it back")
+  tab.click("Coax it out")
+  expect final_call(tab) == notes("3 6- 5 7")
+}
+
+test "taking a call back saves just what that release did" {
+  tab = after_singing(["1 5 6-", "6 4 7- 7-"], canyon: 8)
+  tab.click("Take it back")
+  expect saved_text(tab) == taken_back_save
 }

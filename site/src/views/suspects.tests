@@ -1,5 +1,5 @@
 import test_tabs { css, open_tab }
-import ../helpers { Silence, sing }
+import ../helpers { Silence, after_singing, sing }
 import ../sound/speaker { Speaker }
 
 with test_tabs, Speaker = Silence {}
@@ -17,4 +17,12 @@ test "the count falls as calls separate the tricks" {
   sing(tab, "1 2 3")
   expect tab.has_text(css(".suspects"), "Only one jackalope fits")
   expect tab.attribute(css("progress"), "value") == "1"
+}
+
+test "with one jackalope left, the advice to sing simple calls goes once a round begins" {
+  tab = after_singing(["1 2 3"], canyon: 1)
+  expect tab.texts(css(".suspects p"))
+    == ["Only one jackalope fits these replies. Simple calls help show which."]
+  tab.click("Coax it out")
+  expect tab.texts(css(".suspects p")) == ["Only one jackalope fits these replies."]
 }
