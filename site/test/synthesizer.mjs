@@ -17,11 +17,32 @@ const takes = [
   { call: "7 6- 4 4 2 1-", rate: 48_000, tame: true },
 ];
 
+// These three run in the page. It starts muted, since notes that sounded as they were tapped in would
+// pile up, and each turns the sound on just before what's to be recorded.
+async function singCall(call) {
+  await tapIn(call.split(" "));
+  for (const button of ["Mute", "Sing it"]) await click(button);
+}
+
+async function hearStep(call) {
+  await tapIn(call.split(" "));
+  for (const button of ["Suspect Backtrack", "Practice it", "Mute", "Hear the hunch’s step 1"]) await click(button);
+}
+
+// The sound comes back on during the last reply, so that only the encore is heard.
+async function hearEncore() {
+  await winEchoGulch();
+  await click("Mute");
+}
+
 // Returns the samples of the left and right channels.
-async function record(settings) {
+async function record(settings, play, ...args) {
   const channels = await inChromium(async (open) => {
-    const tab = await open(`/?${new URLSearchParams(settings)}`, "offline.js");
-    return tab.run(() => singAndRender());
+    const tab = await open("/?canyon=1", "offline.js");
+    await tab.run((wanted) => startRecording(wanted), settings);
+    await tab.run(() => click("Mute"));
+    await tab.run(play, ...args);
+    return tab.run(() => render());
   });
 
   return channels.map(samplesOf);
@@ -42,10 +63,11 @@ for (const { call, rate, tame = false } of takes) {
 
   // The tame jackalope sings its step alone, with no call before it.
   const expected = tame ? expectedNotes(reply) : expectedNotes(call, reply);
+  const play = tame ? hearStep : singCall;
 
   // Where a note ends can only be measured without the canyon's ring.
-  const dry = mix(await record({ call, rate, tame, ring: false }));
-  const channels = await record({ call, rate, tame, ring: true });
+  const dry = mix(await record({ rate, hasRing: false }, play, call));
+  const channels = await record({ rate, hasRing: true }, play, call);
   const ringing = mix(channels);
   const notes = findNotes(dry, rate);
   assert.equal(notes.length, expected.length, `${call}: the number of separate notes`);
@@ -73,7 +95,7 @@ for (const { call, rate, tame = false } of takes) {
 
 // The guitar rings on between the encore's notes, so each is looked for on its own beat.
 const rate = 48_000;
-const channels = await record({ rate, ring: true });
+const channels = await record({ rate, hasRing: true }, hearEncore);
 const encore = mix(channels);
 const origin = findNotes(encore, rate)[0].from;
 for (const [beat, step] of [1, 5, 3, 5, 1, 6, 4, 6, 2, 7, 5, 2, 1, 1].entries()) {

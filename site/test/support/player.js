@@ -20,3 +20,16 @@ async function tapIn(words) {
     if (word.endsWith("-")) await click(`Hold note ${at + 1}`);
   }
 }
+
+// Wins in Echo Gulch, whose jackalope sings backward.
+async function winEchoGulch() {
+  await click("Try do, mi, sol");
+  for (const button of ["Coax it out", "Next call", "Next call"]) {
+    await click(button);
+    const chart = await until(() => document.querySelector(".question .chart"));
+    const spoken = chart.ariaLabel.matchAll(/[:,] (long )?(\w+)/g);
+    const words = [...spoken].map(([, long, name]) => `${stepNames.indexOf(name) + 1}${long ? "-" : ""}`);
+    await tapIn(words.toReversed());
+    await click("Predict");
+  }
+}
