@@ -23,14 +23,14 @@ pub type Hunt {
   hint_count: Size = 0,
   // These are tried though the journal may not have them. They were practiced in the corral, taken
   // back, or answered before the player started over.
-  earlier_calls: List<Tune> = [],
+  also_tried: List<Tune> = [],
   // The one call that has been taken back since the hunt last started.
   pub readonly taken_back: Tune? = none,
 }
   // The final calls are untried, none comes back unchanged, and together they trigger every trick.
   claim @final_calls.is_empty() or are_fair(@final_calls, @secret, calls_in(@journal))
   // allow(slow-guard): there are at most three final calls.
-  claim every call in @final_calls { not @earlier_calls.has(call) }
+  claim every call in @final_calls { not @also_tried.has(call) }
   // A round has only right predictions, so nobody wins without three in a row.
   claim @guesses.size <= @final_calls.size
   claim every at in 0..@guesses.size { @guesses[at] == reply(@secret, @final_calls[at]) }
@@ -45,7 +45,7 @@ pub type Hunt {
   // No trick is given away unasked.
   claim every method except [take_hint, start_over] { @hint_count == old @hint_count }
   // Only starting over undoes a win, and only a prediction brings one nearer.
-  claim every method except [start_over, practice] {
+  claim every method except [start_over, practice, count_as_tried] {
     if old @stage() == :won { identical(self, old self) }
   }
   claim every method except [predict] { @right_so_far() <= old @right_so_far() }
@@ -64,7 +64,8 @@ pub type Hunt {
     every at, entry in old @entries() { entry.guess is none or @entries().get(at) == entry }
   }
 
-pub Hunt is Json
+// Saves keep the key that `also_tried` had at first.
+pub Hunt is Json { also_tried as "earlier_calls" }
 
 fn calls_in(entries: [Entry]) -> List<Tune> { entries.map(entry => entry.call) }
 
@@ -112,9 +113,28 @@ pub fn Hunt.question(self) -> Tune? {
 
 // Whether this call has ever been answered or practiced, even if that was before starting over.
 pub spec fn Hunt.has_tried(self, call: Tune) -> Bool {
-  @earlier_calls.has(call)
+  @also_tried.has(call)
     or any entry in @journal { entry.call == call }
     or any at in 0..@guesses.size { @final_calls[at] == call }
+}
+
+// The code's one account of what's tried, which both the corral and the final calls go by.
+fn Hunt.tried_calls(self) -> List<Tune> {
+  claim every call: Tune { result.has(call) == @has_tried(call) }
+
+  @also_tried + calls_in(@entries())
+}
+
+// Makes these tunes tried, and lists only those that weren't already.
+fn Hunt.count_as_tried(edit self, calls: [Tune]) {
+  require @stage() != :coaxing
+  claim identical(self, Hunt { ..old self, also_tried: @also_tried })
+  claim every call: Tune {
+    @has_tried(call) == (old @has_tried(call) or calls.has(call))
+  }
+
+  tried = @tried_calls()
+  @also_tried.append(calls.filter(call => not tried.has(call)))
 }
 
 // Everything that the jackalope has answered, oldest first.
@@ -204,8 +224,8 @@ pub fn Hunt.take_back(edit self, call: Tune) -> ignorable Bool {
   claim every other: Tune { @has_tried(other) == old @has_tried(other) }
 
   if not @can_take_back(call) { return false }
-  if not @earlier_calls.has(call) { @earlier_calls.push(call) }
   @journal.truncate(@journal.size - 1)
+  @count_as_tried([call])
   @taken_back = call
   true
 }
@@ -214,7 +234,7 @@ pub fn Hunt.take_back(edit self, call: Tune) -> ignorable Bool {
 pub fn Hunt.allows_steps(self, call: Tune) -> Bool {
   claim result == (@stage() != :coaxing and @has_tried(call))
 
-  @stage() != :coaxing and (@earlier_calls.has(call) or @reply_to(call) is not none)
+  @stage() != :coaxing and @tried_calls().has(call)
 }
 
 // All that the corral draws and plays of a hunch. The hunt only says when, and adds nothing to it.
@@ -229,23 +249,23 @@ pub fn Hunt.steps_for(self, hunch: [Trick], call: Tune) -> List<TrickStep> {
 
 // Practice makes a tune tried, and changes nothing else. There's none during a round.
 pub fn Hunt.practice(edit self, call: Tune) {
-  claim identical(self, Hunt { ..old self, earlier_calls: @earlier_calls })
+  claim identical(self, Hunt { ..old self, also_tried: @also_tried })
   claim if @stage() == :coaxing { identical(self, old self) } else { @allows_steps(call) }
   claim every other: Tune { other == call or @has_tried(other) == old @has_tried(other) }
 
-  if @stage() != :coaxing and not @allows_steps(call) { @earlier_calls.push(call) }
+  if @stage() != :coaxing { @count_as_tried([call]) }
 }
 
 pub fn Hunt.start_coaxing(edit self, seed: Int) {
   claim @journal == old @journal
-  claim if old @stage() == :calling and can_be_fair(@secret, @earlier_calls + calls_in(@journal)) {
+  claim if old @stage() == :calling and can_be_fair(@secret, @also_tried + calls_in(@journal)) {
     @stage() == :coaxing and @right_so_far() == 0
   }
 
   claim if old @stage() != :calling { identical(self, old self) }
 
   if @stage() != :calling { return }
-  @final_calls = finals.choose(@secret, @earlier_calls + calls_in(@journal), seed) else return
+  @final_calls = finals.choose(@secret, @tried_calls(), seed) else return
 }
 
 // A wrong prediction ends the round. Another tab may have moved on since the player saw `call`, so
@@ -288,11 +308,12 @@ pub fn Hunt.stop_coaxing(edit self) {
 
 // All that's kept is the tricks, and which calls have been tried.
 pub fn Hunt.start_over(edit self) {
-  claim identical(self, Hunt { secret: @secret, earlier_calls: @earlier_calls })
-  claim every call in @earlier_calls { old @has_tried(call) }
+  claim identical(self, Hunt { secret: @secret, also_tried: @also_tried })
+  claim every call in @also_tried { old @has_tried(call) }
 
-  answered = calls_in(@entries()).filter(call => not @earlier_calls.has(call))
-  self = Hunt { secret: @secret, earlier_calls: @earlier_calls + answered, taken_back: none }
+  answered = calls_in(@entries())
+  self = Hunt { secret: @secret, also_tried: @also_tried, taken_back: none }
+  @count_as_tried(answered)
 }
 
 // This is only here to be proved: a player who knows the tricks wins a round in three predictions.

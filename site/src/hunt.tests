@@ -108,7 +108,7 @@ test "a practiced tune has no reply and isn't asked, but can still be sung" {
 
   hunt.stop_coaxing()
   for _ in 0..2 { hunt.practice(peeked) }
-  expect hunt.earlier_calls == [peeked] and hunt.allows_steps(peeked)
+  expect hunt.also_tried == [peeked] and hunt.allows_steps(peeked)
   expect hunt.entries().is_empty() and hunt.reply_to(peeked) is none
 
   hunt.start_coaxing(1)
@@ -146,7 +146,7 @@ test "only the newest call can be taken back, and only once until starting over"
 
   hunt.start_over()
   hunt.sing(notes("1 4"))
-  expect hunt.take_back(notes("1 4")) and hunt.earlier_calls == [notes("1 4"), notes("1 2")]
+  expect hunt.take_back(notes("1 4")) and hunt.also_tried == [notes("1 4"), notes("1 2")]
 }
 
 test "a prediction can't be taken back, and nor can the call under it" {
