@@ -6,6 +6,7 @@ import ./corral
 import ./game
 import ./hunt { Hunt }
 import ./keys
+import ./save
 import ./sound/playback
 import ./sound/speaker { Speaker, WebAudio }
 import ./steps { steps_of }
@@ -49,7 +50,7 @@ claim never uses Hunt.start_over except [Travels.start_over]
 
 // Nothing forgets a hunt's calls by putting a new hunt in its place, or by beginning a new save.
 claim never uses Hunt.new except [Travels.visit]
-claim never uses Travels.new except [game.saved]
+claim never uses Travels.new except [save.slot]
 
 // A hint costs a star, and starting over erases a journal, so each waits for a yes.
 claim before game.take_hint() { dialog.confirm returned true }

@@ -4,6 +4,7 @@ import ./canyon { Number }
 import ./draft { Grid }
 import ./game
 import ./notebook { Side }
+import ./riding
 import ./sound/playback
 import ./steps { TrickStep }
 import ./telling { telling_call }
@@ -17,7 +18,7 @@ var entered: Number? = none
 var found_alike: List<List<Trick>> = []
 
 pub live is_shut = game.current.stage() == :coaxing
-pub live is_open = @entered == game.here.number and not @is_shut
+pub live is_open = @entered == riding.here.number and not @is_shut
 pub live tune = draft.notes_in(:corral)
 
 live hunches = Side.all.map(side => game.notebook.tricks(side))
@@ -36,14 +37,14 @@ task count_as_tried {
 }
 
 task leave_for_a_round {
-  run while @entered == game.here.number and @is_shut
+  run while @entered == riding.here.number and @is_shut
 
   toasts.show("The corral is shut during final calls.")
   leave()
 }
 
 task arrive {
-  restart on game.here.number
+  restart on riding.here.number
 
   leave()
   draft.set([], grid: :corral)
@@ -62,7 +63,7 @@ pub fn hear(side: Side, at: Int) {
   if steps(side).get(at) is some(step) { playback.rehearse(step.tune) }
 }
 
-pub fn enter() { @entered = game.here.number }
+pub fn enter() { @entered = riding.here.number }
 
 pub fn leave() {
   @entered = none

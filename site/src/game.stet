@@ -1,30 +1,19 @@
-// The canyon that the player is in, and their hunt there.
-import json
-import router
-import storage
+// The player's hunt in the canyon that they're in.
 import extra/sortable
 import widgets/dialog
 import widgets/toasts
-import ./canyon { Number }
 import ./notebook { Side }
+import ./riding
+import ./save
 import ./sound/playback
-import ./travels { Travels, Visit }
+import ./travels { Visit }
 import ./tricks { Trick }
 import ./tune { Tune }
 
 // The last two fields say how the prediction left the hunt.
 pub data Verdict { call: Tune, guess: Tune, answer: Tune, entry_count: Int, next_call: Tune? }
 
-const save_key = "jackalope.travels"
-
-live saved = storage.slot(save_key, Travels(), from_text: travels.read_save)
-pub live progress = @saved.value
-
-// This is read once, so that playing in another tab doesn't move this one.
-var default_number: Number = @progress.last_canyon
-
-pub live here = canyon.numbered(number_in_address() else @default_number)
-pub live visit = @progress.visit(@here)
+pub live visit = save.progress.visit(riding.here)
 pub live current = @visit.hunt
 pub live notebook = @visit.notebook
 pub live entries = @current.entries()
@@ -48,69 +37,33 @@ task drop_taken_back_duet {
   playback.end_duet()
 }
 
-task report_damage {
-  text = Storage.get(:local, save_key) else return
-  if json.try_decode<Travels>(text) is none {
-    notice = "Some of your saved game couldn’t be read, so those canyons start afresh."
-    toasts.show(notice, kind: :warning, duration: 0s)
-  }
-}
-
 task arrive {
-  restart on @here.number
+  restart on riding.here.number
 
   @verdict = none
   playback.stop()
 }
 
-fn number_in_address() -> Number? {
-  written = try router.query("canyon")
-  Number.of(try written.to_int())
-}
-
-pub fn ride_to(number: Number) {
-  router.replace("?canyon={@here.number}")
-  router.push("?canyon={number}")
-}
-
-pub fn ride_anywhere(trick_count: Int) {
-  ride_to(canyon.wild_number(trick_count, u16(Random.below(30_000))))
-}
-
-pub fn ride_on() {
-  if @here.number < canyon.trail.size {
-    ride_to(@here.number + 1)
-  } else {
-    ride_anywhere(@current.trick_count())
-  }
-}
-
 pub action ask_to_start_over() {
   skip if running
 
-  number = @here.number
-  detail = "This erases your journal, your hunches and any stars for {@here.name}. The jackalope keeps its tricks, and won’t ask you a call that you’ve already tried."
+  number = riding.here.number
+  detail = "This erases your journal, your hunches and any stars for {riding.here.name}. The jackalope keeps its tricks, and won’t ask you a call that you’ve already tried."
   if await dialog.confirm(
     "Start over?",
     detail: detail,
     accept: "Start over",
     is_destructive: true,
   ) {
-    @saved.change(it => it.start_over(number))
+    save.start_over(number)
     @verdict = none
     playback.stop()
   }
 }
 
-// This changes the newest save, which another tab may have written.
+// This makes it the last canyon played, even if the visit stays as it was.
 fn change<R: Owned>(make_change: pure fn(edit Visit) -> R) -> R {
-  place = copy @here
-  @saved.change(it => {
-    var changed = it.visit(place)
-    outcome = make_change(edit changed)
-    it.record(place.number, changed)
-    outcome
-  })
+  save.change(riding.here, make_change, is_kept: _ => true)
 }
 
 pub fn sing(call: Tune) {
@@ -120,16 +73,10 @@ pub fn sing(call: Tune) {
   replay(call)
 }
 
-// Returns false if another tab has moved on. The save is then left as it is, which `change`
-// wouldn't do, since it always makes this the last canyon played.
+// Returns false if another tab has moved on, and then doesn't even make this the last canyon
+// played.
 pub fn take_back(call: Tune) -> Bool {
-  place = copy @here
-  @saved.change(it => {
-    var changed = it.visit(place)
-    if not changed.hunt.take_back(call) { return false }
-    it.record(place.number, changed)
-    true
-  })
+  save.change(riding.here, it => it.hunt.take_back(call), is_kept: was_taken => was_taken)
 }
 
 pub fn reply_to(call: Tune) -> Tune? { @current.reply_to(call) }
@@ -143,7 +90,7 @@ pub fn replay(call: Tune) {
 pub fn start_coaxing() {
   // Backing off and starting again brings the same calls, until the journal changes or one of them
   // is tried.
-  seed = @here.number * 1000 + @entries.size
+  seed = riding.here.number * 1000 + @entries.size
   change(it => it.hunt.start_coaxing(seed))
   if @current.stage() == :calling {
     toasts.show("You’ve tried every call that it could ask you.")

@@ -3,6 +3,7 @@ import icons { Icon }
 import ../chain { most_tricks }
 import ../game
 import ../guide
+import ../riding
 import ../sound/playback
 import ../tricks { Trick }
 import ./chart { Chart }
@@ -12,7 +13,7 @@ pub view FieldGuide() {
   <section class="panel field-guide" aria-label="Field guide">
     <header>
       <h2>"Field guide"</h2>
-      <HintButton key={game.here.number}/>
+      <HintButton key={riding.here.number}/>
     </header>
     <Hints/>
     <ul>

@@ -1,5 +1,6 @@
 // The canyon, with the cowhand on one rim and the jackalope on the other.
 import ../game
+import ../riding
 import ../sound/playback
 import ../sound/score { Voice }
 import ../tune { Tune }
@@ -9,13 +10,13 @@ import ./jackalope { Hideout }
 import ./scenery { Backdrop, Cowhand }
 
 pub view Scene() {
-  <div id="scene" class="scene sky-{game.here.sky.name}">
+  <div id="scene" class="scene sky-{riding.here.sky.name}">
     <Backdrop/>
     <header>
       <hgroup>
         <h1>"The Jackalope Yodels Back"</h1>
         <p>
-          "{game.here.name} · {game.current.trick_count().with_noun("secret trick", "secret tricks")}"
+          "{riding.here.name} · {game.current.trick_count().with_noun("secret trick", "secret tricks")}"
         </p>
       </hgroup>
       <Toolbar/>
@@ -32,7 +33,7 @@ pub view Scene() {
       </div>
       <div class="rim">
         <Hideout
-          key={game.here.number}
+          key={riding.here.number}
           trust={game.current.right_so_far()}
           is_singing={playback.sounding_place(:jackalope) is not none}
         />

@@ -5,18 +5,20 @@ import widgets/dialog { Dialog }
 import ../canyon { Canyon, Number }
 import ../chain { most_tricks }
 import ../game
+import ../riding
+import ../save
 import ../stars
 
 pub view TrailMap(on.close) {
   var today = locale.local_date(Clock.now())
 
   fn ride_to(number: Number) {
-    game.ride_to(number)
+    riding.ride_to(number)
     on.close()
   }
 
   fn ride_anywhere(trick_count: Int) {
-    game.ride_anywhere(trick_count)
+    riding.ride_anywhere(trick_count)
     on.close()
   }
 
@@ -54,19 +56,19 @@ pub view TrailMap(on.close) {
           on.close()
         }
       >
-        "Start {game.here.name} over"
+        "Start {riding.here.name} over"
       </button>
     }
   </Dialog>
 }
 
 view Stop(place: Canyon, on.choose) {
-  live hunt = game.progress.visit(place).hunt
+  live hunt = save.progress.visit(place).hunt
   live earned = stars.count(@hunt)
 
   <button
     class="plain stop sky-{place.sky.name}"
-    aria-current={place.number == game.here.number}
+    aria-current={place.number == riding.here.number}
     on.click={on.choose()}
   >
     <b>{place.name}</b>

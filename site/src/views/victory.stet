@@ -5,6 +5,7 @@ import widgets/toasts
 import ../chain { reply }
 import ../game
 import ../guide
+import ../riding
 import ../stars { Star }
 import ./chart { Chart }
 
@@ -14,7 +15,7 @@ pub view Victory() {
     <Stars/>
     <Secret/>
     <div class="row">
-      <button class="primary" on.click={game.ride_on()}>
+      <button class="primary" on.click={riding.ride_on(game.current.trick_count())}>
         "Ride on"<Icon name={icons.arrow_right}/>
       </button>
       <button class="ghost end" on.click={await copy_dare()}>
@@ -25,9 +26,9 @@ pub view Victory() {
 }
 
 fn copy_dare() {
-  link = "{window.location.origin}{window.location.pathname}?canyon={game.here.number}"
+  link = "{window.location.origin}{window.location.pathname}?canyon={riding.here.number}"
   calls = stars.calls_used(game.current).with_noun("call", "calls")
-  dare = "I coaxed the jackalope out of {game.here.name} with {calls}. Can you? {link}"
+  dare = "I coaxed the jackalope out of {riding.here.name} with {calls}. Can you? {link}"
   if await Clipboard.write(dare) {
     toasts.show("Copied a link to this canyon.", kind: :success)
   } else {
