@@ -6,11 +6,14 @@ import ./corral
 import ./game
 import ./hunt { Hunt }
 import ./keys
+import ./moves
 import ./save
 import ./sound/playback
 import ./sound/speaker { Speaker, WebAudio }
 import ./steps { steps_of }
+import ./thinking
 import ./travels { Travels }
+import ./verdict
 import ./views/calling { Calling }
 import ./views/coaxing { Outcome, Question }
 import ./views/corral_dialog { Corral }
@@ -43,17 +46,24 @@ claim before playback.rehearse(sung) {
 }
 
 // Nothing gets at the secret by playing a spare copy of the hunt, apart from these moves.
-claim never uses Hunt.sing except [game.sing]
-claim never uses Hunt.predict except [game.predict]
-claim never uses Hunt.take_hint except [game.take_hint]
+claim never uses Hunt.sing except [moves.sing]
+claim never uses Hunt.predict except [moves.predict]
+claim never uses Hunt.take_hint except [moves.take_hint]
 claim never uses Hunt.start_over except [Travels.start_over]
 
 // Nothing forgets a hunt's calls by putting a new hunt in its place, or by beginning a new save.
 claim never uses Hunt.new except [Travels.visit]
 claim never uses Travels.new except [save.slot]
 
+// Any module can see `save.change`, but only the player's moves and thinking may use it.
+claim never uses save.change except [
+  moves.sing, moves.take_back, moves.practice, moves.take_hint, moves.start_coaxing,
+  moves.stop_coaxing, moves.predict, thinking.toggle_suspicion, thinking.toggle_ruling_out,
+  thinking.reorder_hunch, thinking.swap_hunches,
+]
+
 // A hint costs a star, and starting over erases a journal, so each waits for a yes.
-claim before game.take_hint() { dialog.confirm returned true }
+claim before moves.take_hint() { dialog.confirm returned true }
 claim before Travels.start_over(_, _) { dialog.confirm returned true }
 
 // A bare address means whichever canyon was played last, so it's made to name its own before it's
@@ -80,8 +90,8 @@ view Page() {
 
 // The panel for whatever the player does next.
 view Turn() {
-  if game.verdict is some(verdict) {
-    <Outcome verdict={verdict}/>
+  if verdict.shown is some(shown) {
+    <Outcome verdict={shown}/>
   } else if game.question is some(call) {
     <Question call={call}/>
   } else if game.current.stage() == :won {

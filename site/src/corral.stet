@@ -3,6 +3,7 @@ import widgets/toasts
 import ./canyon { Number }
 import ./draft { Grid }
 import ./game
+import ./moves
 import ./notebook { Side }
 import ./riding
 import ./sound/playback
@@ -33,7 +34,7 @@ task count_as_tried {
   run while @wants_steps and not game.current.allows_steps(@tune)
   restart on @tune
 
-  game.practice(@tune)
+  moves.practice(@tune)
 }
 
 task leave_for_a_round {
@@ -86,7 +87,7 @@ pub fn find_telling_call() {
 
 pub fn copy_to_grid() {
   leave()
-  game.leave_verdict()
+  moves.leave_verdict()
   draft.set(@tune)
   Window.focus(Grid.turn.id)
 }

@@ -3,8 +3,10 @@
 // a round of predictions. The corral has a grid of its own.
 import ./finals { longest_guess }
 import ./game
+import ./moves
 import ./sound/playback
 import ./tune { Note, Step, Tune, longest_call }
+import ./verdict
 
 pub table Grid | id: Literal {
   turn         | "composer"
@@ -15,7 +17,7 @@ var call: Tune = []
 var guess: Tune = []
 var practice: Tune = []
 
-pub live is_open = game.verdict is none and game.current.stage() != :won
+pub live is_open = verdict.shown is none and game.current.stage() != :won
 live is_guess = game.question is not none
 pub live notes = if @is_guess { @guess } else { @call }
 pub live room = if @is_guess { longest_guess } else { longest_call }
@@ -62,9 +64,9 @@ pub fn send() {
   if tune.is_empty() { return }
   if @is_guess {
     @guess = []
-    game.predict(tune)
+    moves.predict(tune)
   } else {
-    game.sing(tune)
+    moves.sing(tune)
 
     // The call is kept if it came too late, after another tab had started a round.
     if game.reply_to(tune) is not none { @call = [] }

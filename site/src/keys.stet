@@ -4,6 +4,7 @@ import widgets/shortcuts { Command, Listener }
 import ./corral
 import ./draft { Grid }
 import ./game
+import ./moves
 import ./sound/playback
 import ./tune { Step, scale_size, step_name }
 
@@ -53,10 +54,10 @@ fn is_control_focused() -> Bool {
 
 fn replay() {
   if draft.is_open and game.question is not none {
-    game.play_question()
+    moves.play_question()
   } else if game.reply_to(playback.duet.call) is not none {
-    game.replay(playback.duet.call)
+    moves.replay(playback.duet.call)
   } else if game.entries.last() is some(entry) {
-    game.replay(entry.call)
+    moves.replay(entry.call)
   }
 }

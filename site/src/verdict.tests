@@ -34,7 +34,7 @@ test "a verdict stays just as long as no other tab moves its hunt on" {
   sing(first, "1 2")
   first.click("Coax it out")
   predict(first, if was_right { final_call(first).reversed() } else { notes("1") })
-  shown = first.texts(css(".turn"))
+  before = first.texts(css(".turn"))
   match move {
     :predict => predict(second, final_call(second).reversed())
     :back_off => second.click("Back off")
@@ -49,7 +49,7 @@ test "a verdict stays just as long as no other tab moves its hunt on" {
   }
 
   expected = if move is :suspect | :play_elsewhere {
-    shown
+    before
   } else {
     open_tab("/").texts(css(".turn"))
   }

@@ -3,6 +3,7 @@ import icons { Icon }
 import ../corral
 import ../draft
 import ../game
+import ../moves
 import ./composer { Composer }
 
 pub view Calling() {
@@ -34,7 +35,7 @@ pub view Calling() {
         class="end"
         disabled={game.entries.is_empty()}
         data-tip="Predict its replies to three new calls"
-        on.click={game.start_coaxing()}
+        on.click={moves.start_coaxing()}
       >
         <Icon name={icons.rabbit}/>"Coax it out"
       </button>

@@ -2,8 +2,10 @@
 import icons { Icon }
 import ../draft
 import ../finals { final_count }
-import ../game { Verdict }
+import ../game
+import ../moves
 import ../tune { Tune }
+import ../verdict { Verdict }
 import ./chart { Chart }
 import ./compared { Compared }
 import ./composer { Composer }
@@ -19,7 +21,7 @@ pub view Question(call: Tune) {
         type="button"
         class="plain call"
         aria-label="Hear the final call"
-        on.click={game.play_question()}
+        on.click={moves.play_question()}
       >
         <Icon name={icons.play}/>
       </button>
@@ -41,7 +43,7 @@ pub view Question(call: Tune) {
         type="button"
         class="ghost end"
         data-tip="End this round, and try more calls"
-        on.click={game.stop_coaxing()}
+        on.click={moves.stop_coaxing()}
       >
         "Back off"
       </button>
@@ -78,7 +80,7 @@ pub view Outcome(verdict: Verdict) {
       class="primary"
       autofocus
       aria-describedby={if @is_right { "outcome" } else { "outcome miss" }}
-      on.click={game.leave_verdict()}
+      on.click={moves.leave_verdict()}
     >
       if @is_right { "Next call" } else { "Keep listening" }
     </button>

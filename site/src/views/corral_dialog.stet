@@ -6,6 +6,7 @@ import ../draft
 import ../game
 import ../keys
 import ../notebook { Side }
+import ../thinking
 import ../tune { Tune, longest_call }
 import ./chart { Chart }
 import ./composer { Composer }
@@ -58,7 +59,7 @@ view Practiced(real: Tune?) {
       <button disabled={not corral.has_two_hunches} on.click={corral.find_telling_call()}>
         <Icon name={icons.search}/>"Find a telling call"
       </button>
-      <button class="ghost" on.click={game.swap_hunches()}>
+      <button class="ghost" on.click={thinking.swap_hunches()}>
         <Icon name={icons.arrow_left_right}/>"Swap hunches"
       </button>
     </div>

@@ -5,6 +5,7 @@ import ../game
 import ../guide
 import ../riding
 import ../sound/playback
+import ../thinking
 import ../tricks { Trick }
 import ./chart { Chart }
 import ./hints { HintButton, Hints }
@@ -55,7 +56,7 @@ view Marks(trick: Trick) {
       aria-pressed={@is_suspected}
       data-tip={if @is_suspected { "In your hunch" } else { "Add to your hunch" }}
       disabled={not @is_suspected and game.notebook.hunch.size >= most_tricks}
-      on.click={game.toggle_suspicion(trick)}
+      on.click={thinking.toggle_suspicion(trick)}
     >
       <Icon name={if @is_suspected { icons.check } else { icons.plus }}/>
     </button>
@@ -64,7 +65,7 @@ view Marks(trick: Trick) {
       aria-label="Rule out {guide.name_of(trick)}"
       aria-pressed={game.notebook.ruled_out.has(trick)}
       data-tip="Rule it out"
-      on.click={game.toggle_ruling_out(trick)}
+      on.click={thinking.toggle_ruling_out(trick)}
     >
       <Icon name={icons.ban}/>
     </button>

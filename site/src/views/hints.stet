@@ -3,6 +3,7 @@ import icons { Icon }
 import widgets/dialog
 import ../game
 import ../guide
+import ../moves
 
 const openings: List<Text> = ["This one starts with", "Then comes", "And it ends with"]
 
@@ -10,7 +11,7 @@ pub view HintButton() {
   fn ask() {
     detail = "She’ll name the next trick in the chain, and you’ll give up the star for no hints."
     if await dialog.confirm("Ask the old-timer?", detail: detail, accept: "Ask her") {
-      game.take_hint()
+      moves.take_hint()
     }
   }
 

@@ -6,6 +6,7 @@ import ../chain { reply }
 import ../game
 import ../guide { name_of }
 import ../notebook { Side }
+import ../thinking
 import ../tune { Tune }
 import ./compared { Compared }
 
@@ -51,14 +52,14 @@ pub view Chips(side: Side) {
     name={trick => "{@owner}{name_of(trick)}"}
     label={if side == :rival { "Rival’s tricks" } else { "Suspected tricks" }}
     flow={:across}
-    on.move={game.reorder_hunch(side, value)}
+    on.move={thinking.reorder_hunch(side, value)}
   >
     view row(trick) {
       <span class="name">{name_of(trick)}</span>
       <button
         class="plain"
         aria-label="Drop {@owner}{name_of(trick)}"
-        on.click={game.toggle_suspicion(trick, side: side)}
+        on.click={thinking.toggle_suspicion(trick, side: side)}
       >
         <Icon name={icons.x}/>
       </button>

@@ -4,6 +4,7 @@ import ../corral
 import ../draft
 import ../game
 import ../hunt { Entry }
+import ../moves
 import ../sound/playback
 import ../sound/score { Voice }
 import ../stars
@@ -48,7 +49,7 @@ view Welcome() {
     <p>
       "Sing a few notes, and hear what comes back. Work out its secret tricks, then predict three of its replies to coax it out."
     </p>
-    <button on.click={game.sing(notes("1 3 5-"))}>"Try do, mi, sol"</button>
+    <button on.click={moves.sing(notes("1 3 5-"))}>"Try do, mi, sol"</button>
   </div>
 }
 
@@ -61,13 +62,13 @@ view Exchange(entry: Entry, number: Int) {
   }
 
   fn vary() {
-    game.leave_verdict()
+    moves.leave_verdict()
     draft.set(entry.call)
     Window.focus("composer")
   }
 
   fn take_back() {
-    if game.take_back(entry.call) { vary() }
+    if moves.take_back(entry.call) { vary() }
   }
 
   <li>
@@ -102,7 +103,7 @@ view Exchange(entry: Entry, number: Int) {
         class="ghost icon small"
         aria-label="Hear call {number} again"
         data-tip="Hear it again"
-        on.click={game.replay(entry.call)}
+        on.click={moves.replay(entry.call)}
       >
         <Icon name={icons.play}/>
       </button>

@@ -8,6 +8,7 @@ import ../guide { name_of }
 import ../notebook { Side }
 import ../sound/playback
 import ../steps { TrickStep }
+import ../thinking
 import ../tricks { Trick }
 import ../tune { Tune }
 import ./compared { Compared }
@@ -55,7 +56,7 @@ view Chooser(side: Side) {
       <CheckboxItem
         checked={@chosen.has(trick)}
         disabled={not @chosen.has(trick) and @chosen.size >= most_tricks}
-        on.click={game.toggle_suspicion(trick, side: side)}
+        on.click={thinking.toggle_suspicion(trick, side: side)}
       >
         {name_of(trick)}
         if game.notebook.ruled_out.has(trick) { <small class="aside">" (ruled out)"</small> }

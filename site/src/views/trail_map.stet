@@ -5,6 +5,7 @@ import widgets/dialog { Dialog }
 import ../canyon { Canyon, Number }
 import ../chain { most_tricks }
 import ../game
+import ../moves
 import ../riding
 import ../save
 import ../stars
@@ -52,7 +53,7 @@ pub view TrailMap(on.close) {
       <button
         class="link"
         on.click={
-          game.ask_to_start_over()
+          moves.ask_to_start_over()
           on.close()
         }
       >
