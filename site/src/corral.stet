@@ -1,7 +1,7 @@
 // The practice corral, where a tame jackalope sings by the player's hunches.
 import widgets/toasts
 import ./canyon { Number }
-import ./draft { Grid }
+import ./draft
 import ./game
 import ./moves
 import ./notebook { Side }
@@ -48,7 +48,7 @@ task arrive {
   restart on riding.here.number
 
   leave()
-  draft.set([], grid: :corral)
+  draft.set(:corral, [])
 }
 
 pub fn steps(side: Side) -> List<TrickStep> {
@@ -73,13 +73,13 @@ pub fn leave() {
 }
 
 pub fn bring(call: Tune) {
-  draft.set(call, grid: :corral)
+  draft.set(:corral, call)
   enter()
 }
 
 pub fn find_telling_call() {
   if telling_call(game.notebook.hunch, game.notebook.rival) is some(call) {
-    draft.set(call, grid: :corral)
+    draft.set(:corral, call)
   } else {
     @found_alike = @hunches
   }
@@ -87,7 +87,5 @@ pub fn find_telling_call() {
 
 pub fn copy_to_grid() {
   leave()
-  moves.leave_verdict()
-  draft.set(@tune)
-  Window.focus(Grid.turn.id)
+  draft.put_in_grid(@tune)
 }

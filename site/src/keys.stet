@@ -7,6 +7,7 @@ import ./game
 import ./moves
 import ./sound/playback
 import ./tune { Step, scale_size, step_name }
+import ./verdict
 
 pub type Shortcut = add(Step) | hold | erase | send | replay | mute
 
@@ -29,22 +30,24 @@ pub fn press(event: KeyEvent) {
   // corral has nothing to send, and its menus need the key.
   if event.key == "Enter" and (event.repeat or is_control_focused() or corral.is_open) { return }
   shortcut = @listener.press(event, @commands) else return
-  grid: Grid = if corral.is_open { :corral } else { :turn }
-  takes_notes = corral.is_open or draft.is_open
-  notes = draft.notes_in(grid)
-  last = notes.size - 1
-  match shortcut {
-    :mute => playback.toggle_mute()
-    :replay => if not corral.is_open { replay() }
-    _ if not takes_notes => {}
-    :add(step) => draft.add(grid, step)
-    :hold => if last >= 0 { draft.change(grid, last, notes[last].with_other_length()) }
-    :erase => if last >= 0 { draft.remove(grid, last) }
-    :send => draft.send()
+  match (shortcut, open_grid()) {
+    (:mute, _) => playback.toggle_mute()
+    (:replay, _) => if not corral.is_open { replay() }
+    (_, none) => {}
+    (:add(step), some(grid)) => draft.add(grid, step)
+    (:hold, some(grid)) => draft.hold_last(grid)
+    (:erase, some(grid)) => draft.remove_last(grid)
+    (:send, _) => draft.send()
   }
 
   // With the focus on the grid, Enter sends the tune, whichever button was clicked last.
-  if takes_notes and shortcut is :add(_) | :hold | :erase { Window.focus(grid.id) }
+  if shortcut is :add(_) | :hold | :erase and open_grid() is some(grid) { Window.focus(grid.id) }
+}
+
+// The grid that the keys go to. There's none while a verdict or a win shows in its place.
+fn open_grid() -> Grid? {
+  if corral.is_open { return Grid.corral }
+  if verdict.shown is none and game.current.stage() != :won { Grid.turn } else { none }
 }
 
 // A panel can hold the focus too, but Tab doesn't stop there.
@@ -53,7 +56,7 @@ fn is_control_focused() -> Bool {
 }
 
 fn replay() {
-  if draft.is_open and game.question is not none {
+  if open_grid() == Grid.turn and game.question is not none {
     moves.play_question()
   } else if game.reply_to(playback.duet.call) is not none {
     moves.replay(playback.duet.call)

@@ -7,14 +7,15 @@ import ../moves
 import ./composer { Composer }
 
 pub view Calling() {
-  live is_empty = draft.notes.is_empty()
+  live notes = draft.notes_in(:turn)
+  live is_empty = @notes.is_empty()
 
   <form class="panel" aria-label="Your call" on.submit={draft.send()}>
     <header>
       <h2>"Your call"</h2>
-      <p class="aside">"{draft.notes.size} of {draft.room} notes"</p>
+      <p class="aside">"{@notes.size} of {draft.room_in(:turn)} notes"</p>
     </header>
-    <Composer/>
+    <Composer grid={:turn}/>
     <div class="row">
       <button class="primary" disabled={@is_empty}><Icon name={icons.music}/>"Sing it"</button>
       <button
@@ -23,11 +24,11 @@ pub view Calling() {
         aria-label="Practice it"
         data-tip="Practice it in the corral"
         disabled={@is_empty}
-        on.click={corral.bring(draft.notes)}
+        on.click={corral.bring(@notes)}
       >
         <Icon name={icons.fence}/>
       </button>
-      <button type="button" class="ghost" disabled={@is_empty} on.click={draft.set([])}>
+      <button type="button" class="ghost" disabled={@is_empty} on.click={draft.set(:turn, [])}>
         "Clear"
       </button>
       <button

@@ -11,6 +11,8 @@ import ./compared { Compared }
 import ./composer { Composer }
 
 pub view Question(call: Tune) {
+  live is_empty = draft.notes_in(:turn).is_empty()
+
   <form class="panel question" aria-label="Your prediction" on.submit={draft.send()}>
     <div class="asking">
       <div>
@@ -27,16 +29,11 @@ pub view Question(call: Tune) {
       </button>
       <Chart tune={call} label="Final call"/>
     </div>
-    <Composer/>
+    <Composer grid={:turn}/>
     <div class="row">
-      <button class="primary" disabled={draft.notes.is_empty()}>"Predict"</button>
-      <button type="button" class="ghost" on.click={draft.set(call)}>"Copy the call"</button>
-      <button
-        type="button"
-        class="ghost"
-        disabled={draft.notes.is_empty()}
-        on.click={draft.set([])}
-      >
+      <button class="primary" disabled={@is_empty}>"Predict"</button>
+      <button type="button" class="ghost" on.click={draft.set(:turn, call)}>"Copy the call"</button>
+      <button type="button" class="ghost" disabled={@is_empty} on.click={draft.set(:turn, [])}>
         "Clear"
       </button>
       <button

@@ -4,7 +4,7 @@ import icons { Icon }
 import ../draft { Grid }
 import ../tune { Note, scale_size, step_name }
 
-pub view Composer(grid: Grid = :turn) {
+pub view Composer(grid: Grid) {
   live notes = draft.notes_in(grid)
   live room = draft.room_in(grid)
   live is_full = @notes.size >= @room

@@ -7,7 +7,7 @@ import ../game
 import ../keys
 import ../notebook { Side }
 import ../thinking
-import ../tune { Tune, longest_call }
+import ../tune { Tune }
 import ./chart { Chart }
 import ./composer { Composer }
 import ./pen { Pen }
@@ -43,7 +43,7 @@ view Practiced(real: Tune?) {
   <section class="practiced" aria-label="Your tune">
     <header>
       <h3>"Your tune"</h3>
-      <p class="aside">"{corral.tune.size} of {longest_call} notes"</p>
+      <p class="aside">"{corral.tune.size} of {draft.room_in(:corral)} notes"</p>
     </header>
     <Composer grid={:corral}/>
     <div class="row">
@@ -53,7 +53,7 @@ view Practiced(real: Tune?) {
       >
         <Icon name={icons.pencil}/>"Copy to the grid"
       </button>
-      <button class="ghost" on.click={draft.set([], grid: :corral)}>"Clear"</button>
+      <button class="ghost" on.click={draft.set(:corral, [])}>"Clear"</button>
     </div>
     <div class="row">
       <button disabled={not corral.has_two_hunches} on.click={corral.find_telling_call()}>

@@ -61,14 +61,8 @@ view Exchange(entry: Entry, number: Int) {
     if @is_playing { playback.sounding_place(voice) } else { none }
   }
 
-  fn vary() {
-    moves.leave_verdict()
-    draft.set(entry.call)
-    Window.focus("composer")
-  }
-
   fn take_back() {
-    if moves.take_back(entry.call) { vary() }
+    if moves.take_back(entry.call) { draft.put_in_grid(entry.call) }
   }
 
   <li>
@@ -95,7 +89,7 @@ view Exchange(entry: Entry, number: Int) {
         aria-label="Vary call {number}"
         data-tip="Vary this call"
         disabled={game.current.stage() != :calling}
-        on.click={vary()}
+        on.click={draft.put_in_grid(entry.call)}
       >
         <Icon name={icons.pencil}/>
       </button>
