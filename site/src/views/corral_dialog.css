@@ -7,7 +7,7 @@
   padding: clamp(0.75rem, 2vw, 1.5rem);
 }
 
-.corral > header { margin: 0 }
+.corral > :global(header) { margin: 0 }
 h2 { flex: 1; font-size: 1.2rem; outline: none }
 .corral > p { margin-block: 0 0.75rem }
 

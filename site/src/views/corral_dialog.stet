@@ -1,6 +1,5 @@
 // The dialog in which the player tries their hunches on any tune.
 import icons { Icon }
-import widgets/dialog { Dialog }
 import ../corral
 import ../draft
 import ../game
@@ -10,25 +9,23 @@ import ../thinking
 import ../tune { Tune }
 import ./chart { Chart }
 import ./composer { Composer }
+import ./controls { HeadedDialog }
 import ./pen { Pen }
 import ./toolbar { MuteButton }
 
 pub view Corral() {
   live real = game.reply_to(corral.tune)
 
-  <Dialog
+  <HeadedDialog
     class="corral"
     aria-label="Practice corral"
     on.close={corral.leave()}
     on.keydown={keys.press(event)}
   >
-    <header>
+    view heading() {
       <h2 tabindex="-1" autofocus>"Practice corral"</h2>
       <MuteButton class="ghost"/>
-      <button class="ghost icon" aria-label="Close" on.click={corral.leave()}>
-        <Icon name={icons.x}/>
-      </button>
-    </header>
+    }
     <p class="aside">
       "A tame jackalope sings by your hunches. It’s free, but a tune that you practice is never a final call here."
     </p>
@@ -36,7 +33,7 @@ pub view Corral() {
       <Practiced real={@real}/>
       for side in Side.all { <Pen side={side} real={@real}/> }
     </div>
-  </Dialog>
+  </HeadedDialog>
 }
 
 view Practiced(real: Tune?) {

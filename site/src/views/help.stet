@@ -1,17 +1,11 @@
 // The dialog that explains the game.
-import icons { Icon }
-import widgets/dialog { Dialog }
 import widgets/shortcuts
 import ../keys
+import ./controls { HeadedDialog }
 
 pub view Help(on.close) {
-  <Dialog class="help" aria-label="Help" on.close={on.close()}>
-    <header>
-      <h2>"How to coax a jackalope"</h2>
-      <button class="ghost icon" aria-label="Close" on.click={on.close()}>
-        <Icon name={icons.x}/>
-      </button>
-    </header>
+  <HeadedDialog class="help" aria-label="Help" on.close={on.close()}>
+    view heading() { <h2>"How to coax a jackalope"</h2> }
     <ol>
       <li>
         <b>"Sing. "</b>
@@ -38,5 +32,5 @@ pub view Help(on.close) {
       <h3>"Keys"</h3>
       <shortcuts.Sheet commands={keys.commands}/>
     </div>
-  </Dialog>
+  </HeadedDialog>
 }

@@ -11,7 +11,7 @@ ol {
 
 li { padding: 0.35rem 0 0.75rem; border-top: 1px dashed var(--pencil) }
 li header { display: flex; align-items: center; gap: 0.25rem }
-li header button:first-of-type { margin-left: auto }
+li header :global(button:first-of-type) { margin-left: auto }
 h3 { margin-right: 0.25rem; color: var(--faded-ink); font-size: 0.85rem; white-space: nowrap }
 
 .tag {

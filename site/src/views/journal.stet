@@ -10,6 +10,7 @@ import ../sound/score { Voice }
 import ../stars
 import ../tune { notes, spoken }
 import ./chart { Chart }
+import ./controls { IconButton }
 import ./hunch { Mismatch }
 import ./suspects { Suspects }
 
@@ -75,32 +76,26 @@ view Exchange(entry: Entry, number: Int) {
       } else if @answer == entry.call {
         <span class="tag">"Came back unchanged"</span>
       }
-      <button
-        class="ghost icon small"
-        aria-label="Practice call {number}"
-        data-tip="Practice it in the corral"
+      <IconButton
+        icon={icons.fence}
+        label="Practice call {number}"
+        tip="Practice it in the corral"
         disabled={corral.is_shut}
         on.click={corral.bring(entry.call)}
-      >
-        <Icon name={icons.fence}/>
-      </button>
-      <button
-        class="ghost icon small"
-        aria-label="Vary call {number}"
-        data-tip="Vary this call"
+      />
+      <IconButton
+        icon={icons.pencil}
+        label="Vary call {number}"
+        tip="Vary this call"
         disabled={game.current.stage() != :calling}
         on.click={draft.put_in_grid(entry.call)}
-      >
-        <Icon name={icons.pencil}/>
-      </button>
-      <button
-        class="ghost icon small"
-        aria-label="Hear call {number} again"
-        data-tip="Hear it again"
+      />
+      <IconButton
+        icon={icons.play}
+        label="Hear call {number} again"
+        tip="Hear it again"
         on.click={moves.replay(entry.call)}
-      >
-        <Icon name={icons.play}/>
-      </button>
+      />
     </header>
     <div class="tunes">
       <Chart tune={entry.call} label="Call" lit={lit(:cowhand)}/>

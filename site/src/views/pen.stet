@@ -12,6 +12,7 @@ import ../thinking
 import ../tricks { Trick }
 import ../tune { Tune }
 import ./compared { Compared }
+import ./controls { IconButton }
 import ./hunch { Chips, Fit }
 
 table title_of(side: Side) -> Str {
@@ -78,14 +79,12 @@ view StepRow(side: Side, step: TrickStep, at: Int, real: Tune?) {
     <header>
       <h4>"{at + 1}. {name_of(step.trick)}"</h4>
       if step.is_unchanged { <span class="badge">"Unchanged"</span> }
-      <button
-        class="ghost icon small"
-        aria-label="Hear the {side.name}’s step {at + 1}"
-        data-tip="Hear this step"
+      <IconButton
+        icon={icons.play}
+        label="Hear the {side.name}’s step {at + 1}"
+        tip="Hear this step"
         on.click={corral.hear(side, at)}
-      >
-        <Icon name={icons.play}/>
-      </button>
+      />
     </header>
     <Compared tune={step.tune} real={real else step.tune} label={@label} lit={@lit} wraps/>
   </li>

@@ -1,7 +1,6 @@
 // The dialog for choosing a canyon.
 import icons { Icon }
 import locale
-import widgets/dialog { Dialog }
 import ../canyon { Canyon, Number }
 import ../chain { most_tricks }
 import ../game
@@ -9,6 +8,7 @@ import ../moves
 import ../riding
 import ../save
 import ../stars
+import ./controls { HeadedDialog }
 
 pub view TrailMap(on.close) {
   var today = locale.local_date(Clock.now())
@@ -23,13 +23,8 @@ pub view TrailMap(on.close) {
     on.close()
   }
 
-  <Dialog class="map" aria-label="Canyons" on.close={on.close()}>
-    <header>
-      <h2>"The trail"</h2>
-      <button class="ghost icon" aria-label="Close" on.click={on.close()}>
-        <Icon name={icons.x}/>
-      </button>
-    </header>
+  <HeadedDialog class="map" aria-label="Canyons" on.close={on.close()}>
+    view heading() { <h2>"The trail"</h2> }
     <div class="stops">
       for place in canyon.trail { <Stop place={place} on.choose={ride_to(place.number)}/> }
     </div>
@@ -60,7 +55,7 @@ pub view TrailMap(on.close) {
         "Start {riding.here.name} over"
       </button>
     }
-  </Dialog>
+  </HeadedDialog>
 }
 
 view Stop(place: Canyon, on.choose) {
