@@ -12,6 +12,7 @@
   --ink: #38202a;
   --faded-ink: #755648;
   --rust: #b5432a;
+  --dark-rust: #96301a;
   --sage: #33693f;
   --gold: #ffcf6b;
 }

@@ -16,15 +16,21 @@ pub fn Notebook.tricks(self, side: Side) -> edit List<Trick> {
   if side == :hunch { @hunch } else { @rival }
 }
 
+// A trick can always be taken out of a hunch, but a full one takes no more.
+pub fn Notebook.can_toggle_suspicion(self, trick: Trick, side: Side) -> Bool {
+  @tricks(side).has(trick) or @tricks(side).size < most_tricks
+}
+
 // Takes a trick out of one of the hunches, or adds it at the end if there's room.
 pub fn Notebook.toggle_suspicion(edit self, trick: Trick, side: Side = :hunch) {
   claim if side == :hunch { @rival == old @rival } else { @hunch == old @hunch }
   claim if @tricks(side).has(trick) { not @ruled_out.has(trick) }
 
+  if not @can_toggle_suspicion(trick, side) { return }
   edit tricks = @tricks(side)
   if tricks.has(trick) {
     tricks.retain(other => other != trick)
-  } else if tricks.size < most_tricks {
+  } else {
     tricks.push(trick)
     @ruled_out.retain(other => other != trick)
   }

@@ -10,5 +10,5 @@ text { fill: var(--ink); font-size: 12px; font-weight: 700; text-anchor: middle 
 .lit > * { scale: 1.25 }
 .lit rect { stroke: #fff; filter: drop-shadow(0 0 4px var(--note)) }
 
-.mark { fill: #fff9; stroke: #96301a; stroke-width: 1.5; stroke-dasharray: 4 2.5 }
-.cross { stroke: #96301a; stroke-width: 2.2; stroke-linecap: round }
+.mark { fill: #fff9; stroke: var(--dark-rust); stroke-width: 1.5; stroke-dasharray: 4 2.5 }
+.cross { stroke: var(--dark-rust); stroke-width: 2.2; stroke-linecap: round }

@@ -1,10 +1,10 @@
-// A tune that's held up against the jackalope's real reply.
+// A tune that's held up against the jackalope's real reply. Without one, nothing is marked.
 import ../difference { Difference, Kind, first_difference }
 import ../tune { Tune }
 import ./chart { Chart }
 
-pub view Compared(tune: Tune, real: Tune, label: Str, lit: Int? = none, wraps: Bool = false) {
-  live difference = first_difference(tune, real)
+pub view Compared(tune: Tune, real: read Tune?, label: Str, lit: Int? = none, wraps: Bool = false) {
+  live difference = if real is some(answer) { first_difference(tune, answer) } else { none }
 
   <div class="compared">
     <Chart tune={tune} label={label} lit={lit} marked={@difference?.place} wraps={wraps}/>
@@ -13,7 +13,7 @@ pub view Compared(tune: Tune, real: Tune, label: Str, lit: Int? = none, wraps: B
 }
 
 // The chart's mark in words, which is what a screen reader says of it.
-pub view Caption(difference: Difference) {
+view Caption(difference: Difference) {
   <p class="difference">
     "Goes wrong at note {difference.place + 1}: {in_words(difference.kind)}."
   </p>

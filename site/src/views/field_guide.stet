@@ -1,6 +1,5 @@
 // The tricks that a jackalope may know, each with an example to listen to.
 import icons { Icon }
-import ../chain { most_tricks }
 import ../game
 import ../guide
 import ../riding
@@ -55,7 +54,7 @@ view Marks(trick: Trick) {
       aria-label="Suspect {guide.name_of(trick)}"
       aria-pressed={@is_suspected}
       data-tip={if @is_suspected { "In your hunch" } else { "Add to your hunch" }}
-      disabled={not @is_suspected and game.notebook.hunch.size >= most_tricks}
+      disabled={not game.notebook.can_toggle_suspicion(trick, :hunch)}
       on.click={thinking.toggle_suspicion(trick)}
     >
       <Icon name={if @is_suspected { icons.check } else { icons.plus }}/>

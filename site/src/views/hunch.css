@@ -48,4 +48,4 @@ ul.chips {
   font-size: 0.85rem;
 }
 
-.mismatch p { color: #96301a; font-size: 0.8rem }
+.mismatch p { color: var(--dark-rust); font-size: 0.8rem }

@@ -1,5 +1,5 @@
-// The player's hunch, which is tried against the journal. It's never tried on a final call, since
-// working that out is the player's job.
+// The player's hunches, as they're tried against the journal. `Fit` and `Chips` serve the corral's
+// rival too. No hunch is tried on a final call that's waiting, since that's the player's job.
 import icons { Icon }
 import extra/sortable { Sortable }
 import ../chain { reply }

@@ -22,7 +22,7 @@ h3 { margin-right: 0.25rem; color: var(--faded-ink); font-size: 0.85rem; white-s
 }
 
 .tag.good { background: #dcebc8; color: var(--sage) }
-.tag.bad { background: #fbd9c8; color: #96301a }
+.tag.bad { background: #fbd9c8; color: var(--dark-rust) }
 .tunes { display: flex; flex-wrap: wrap; align-items: center; gap: 0.5rem; font-size: 1rem }
 .take-back { display: flex; margin: 0.25rem 0 0 auto }
 

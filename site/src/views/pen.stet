@@ -1,7 +1,6 @@
 // One hunch in the corral, with the steps that it makes of the tune.
 import icons { Icon }
 import widgets/menus { CheckboxItem, Menu }
-import ../chain { most_tricks }
 import ../corral
 import ../game
 import ../guide { name_of }
@@ -49,14 +48,12 @@ pub view Pen(side: Side, real: Tune?) {
 }
 
 view Chooser(side: Side) {
-  live chosen = game.notebook.tricks(side)
-
   <Menu class="small" aria-label="Tricks for the {side.name}">
     view label() { <Icon name={icons.plus}/>"Tricks" }
     for trick in Trick.all {
       <CheckboxItem
-        checked={@chosen.has(trick)}
-        disabled={not @chosen.has(trick) and @chosen.size >= most_tricks}
+        checked={game.notebook.tricks(side).has(trick)}
+        disabled={not game.notebook.can_toggle_suspicion(trick, side)}
         on.click={thinking.toggle_suspicion(trick, side: side)}
       >
         {name_of(trick)}
@@ -86,6 +83,6 @@ view StepRow(side: Side, step: TrickStep, at: Int, real: Tune?) {
         on.click={corral.hear(side, at)}
       />
     </header>
-    <Compared tune={step.tune} real={real else step.tune} label={@label} lit={@lit} wraps/>
+    <Compared tune={step.tune} real={real} label={@label} lit={@lit} wraps/>
   </li>
 }
