@@ -118,23 +118,29 @@ pub spec fn Hunt.has_tried(self, call: Tune) -> Bool {
     or any at in 0..@guesses.size { @final_calls[at] == call }
 }
 
-// The code's one account of what's tried, which both the corral and the final calls go by.
+// The code learns what's tried only from these two, and each is proved to agree with `has_tried`.
+// The corral asks at every note, so `is_tried` doesn't build the list.
+fn Hunt.is_tried(self, call: Tune) -> Bool {
+  claim result == @has_tried(call)
+
+  @also_tried.has(call) or calls_in(@entries()).has(call)
+}
+
 fn Hunt.tried_calls(self) -> List<Tune> {
   claim every call: Tune { result.has(call) == @has_tried(call) }
 
   @also_tried + calls_in(@entries())
 }
 
-// Makes these tunes tried, and lists only those that weren't already.
-fn Hunt.count_as_tried(edit self, calls: [Tune]) {
+// Nothing else adds to `also_tried`.
+fn Hunt.count_as_tried(edit self, call: Tune) {
   require @stage() != :coaxing
   claim identical(self, Hunt { ..old self, also_tried: @also_tried })
-  claim every call: Tune {
-    @has_tried(call) == (old @has_tried(call) or calls.has(call))
+  claim every other: Tune {
+    @has_tried(other) == (other == call or old @has_tried(other))
   }
 
-  tried = @tried_calls()
-  @also_tried.append(calls.filter(call => not tried.has(call)))
+  if not @is_tried(call) { @also_tried.push(call) }
 }
 
 // Everything that the jackalope has answered, oldest first.
@@ -225,7 +231,7 @@ pub fn Hunt.take_back(edit self, call: Tune) -> ignorable Bool {
 
   if not @can_take_back(call) { return false }
   @journal.truncate(@journal.size - 1)
-  @count_as_tried([call])
+  @count_as_tried(call)
   @taken_back = call
   true
 }
@@ -234,7 +240,7 @@ pub fn Hunt.take_back(edit self, call: Tune) -> ignorable Bool {
 pub fn Hunt.allows_steps(self, call: Tune) -> Bool {
   claim result == (@stage() != :coaxing and @has_tried(call))
 
-  @stage() != :coaxing and @tried_calls().has(call)
+  @stage() != :coaxing and @is_tried(call)
 }
 
 // All that the corral draws and plays of a hunch. The hunt only says when, and adds nothing to it.
@@ -253,7 +259,7 @@ pub fn Hunt.practice(edit self, call: Tune) {
   claim if @stage() == :coaxing { identical(self, old self) } else { @allows_steps(call) }
   claim every other: Tune { other == call or @has_tried(other) == old @has_tried(other) }
 
-  if @stage() != :coaxing { @count_as_tried([call]) }
+  if @stage() != :coaxing { @count_as_tried(call) }
 }
 
 pub fn Hunt.start_coaxing(edit self, seed: Int) {
@@ -313,7 +319,7 @@ pub fn Hunt.start_over(edit self) {
 
   answered = calls_in(@entries())
   self = Hunt { secret: @secret, also_tried: @also_tried, taken_back: none }
-  @count_as_tried(answered)
+  for call in answered { @count_as_tried(call) }
 }
 
 // This is only here to be proved: a player who knows the tricks wins a round in three predictions.
