@@ -1,5 +1,5 @@
 import test_tabs { css, open_tab }
-import ./helpers { Silence, final_call, journal_size, newest_reply, sing }
+import ./helpers { Silence, after_singing, final_call, journal_size, newest_reply, sing }
 import ./sound/speaker { Speaker }
 
 with test_tabs, Speaker = Silence {}
@@ -106,6 +106,17 @@ test "however a call came to be heard, R plays the same sounds" {
   tab.press("r")
   expect Speaker.play.calls.size == plays + 1
   expect Speaker.play.calls[plays].args.cues == Speaker.play.calls[plays - 1].args.cues
+}
+
+test "R sings nothing in the corral" {
+  tab = after_singing(["1 2"], canyon: 1)
+  tab.click("Corral")
+  plays = Speaker.play.calls.size
+  tab.press("r")
+  expect Speaker.play.calls.size == plays
+  tab.click("Close")
+  tab.press("r")
+  expect Speaker.play.calls.size == plays + 1
 }
 
 test "with nothing heard since a reload, R plays the journal's newest call" {
